@@ -4,6 +4,7 @@ pub data Cell { x: i32, y: i32 }
 
 // A key has x in its even bits and y in its odd ones.
 const x_bits: u64 = 0x5555_5555_5555_5555
+const y_bits: u64 = 0xaaaa_aaaa_aaaa_aaaa
 
 // Coordinates are moved up by this much, so that negative ones sort before the rest.
 const bias = 1 << 31
@@ -42,4 +43,108 @@ fn gather(key: u64) -> u32 {
   bits = (bits | (bits >> 4)) & 0x00ff_00ff_00ff_00ff
   bits = (bits | (bits >> 8)) & 0x0000_ffff_0000_ffff
   u32((bits | (bits >> 16)) & 0xffff_ffff)
+}
+
+// The cells from `low` to `high`, with all four edges.
+pub data Rectangle { low: Cell, high: Cell } where low.x <= high.x and low.y <= high.y
+
+// Takes two opposite corners, in any order.
+pub fn Rectangle.between(a: Cell, b: Cell) -> Rectangle {
+  claim result.has(a) and result.has(b)
+
+  Rectangle {
+    low: Cell { x: min(a.x, b.x), y: min(a.y, b.y) },
+    high: Cell { x: max(a.x, b.x), y: max(a.y, b.y) },
+  }
+}
+
+pub fn Rectangle.has(self, cell: Cell) -> Bool {
+  @low.x <= cell.x <= @high.x and @low.y <= cell.y <= @high.y
+}
+
+// The whole grid has 2^64 cells, which is too many for an Int.
+pub fn Rectangle.area(self) -> i128 {
+  (i128(@high.x) - i128(@low.x) + 1) * (i128(@high.y) - i128(@low.y) + 1)
+}
+
+// A rectangle in the form that a search needs: the keys of its two corners.
+pub type Window { low: u64, high: u64 } where is_within_corner(low, high)
+
+pub fn Rectangle.window(self) -> Window {
+  proof keys_keep_order(@low, @high)
+  Window { low: @low.key(), high: @high.key() }
+}
+
+pub fn Window.has(self, key: u64) -> Bool {
+  is_within_corner(@low, key) and is_within_corner(key, @high)
+}
+
+// A window has the keys of all its rectangle's cells, and no others.
+pub proof fn window_matches_rectangle(rectangle: Rectangle, cell: Cell) {
+  claim rectangle.window().has(cell.key()) == rectangle.has(cell)
+
+  keys_keep_order(rectangle.low, cell)
+  keys_keep_order(cell, rectangle.high)
+}
+
+// Jumps to the window's first key at or after `from`, in at most 64 steps.
+pub fn Window.next_key(self, from: u64) -> u64? {
+  claim if result is some(next) { next >= from and @has(next) }
+  claim every key: u64 {
+    if key >= from and @has(key) { result is some(next) and next <= key }
+  }
+
+  claim terminates
+
+  // The keys from `start` to `end` are a rectangle of cells too, with those two as its corners.
+  // Each one that misses the window is passed over whole, and the next is at least twice its size.
+  var start = from
+  loop {
+    invariant start >= from
+    invariant every key: u64 {
+      if from <= key < start { not @has(key) }
+    }
+
+    decreases u64.max_value() - start
+
+    end = end_of_stretch(start)
+    if is_within_corner(start, @high) and is_within_corner(@low, end) {
+      return upper_corner(start, @low)
+    }
+
+    if end >= @high { return none }
+    start = end + 1
+  }
+}
+
+// Whether neither coordinate of the cell at `key` exceeds that of the cell at `corner`.
+fn is_within_corner(key: u64, corner: u64) -> Bool {
+  (key & x_bits) <= (corner & x_bits) and (key & y_bits) <= (corner & y_bits)
+}
+
+proof fn keys_keep_order(a: Cell, b: Cell) {
+  claim is_within_corner(a.key(), b.key()) == (a.x <= b.x and a.y <= b.y)
+}
+
+// The key of the cell that has the larger x and the larger y of these two.
+fn upper_corner(a: u64, b: u64) -> u64 {
+  claim (result & x_bits) == max(a & x_bits, b & x_bits)
+  claim (result & y_bits) == max(a & y_bits, b & y_bits)
+  claim every key: u64 {
+    if is_within_corner(a, key) and is_within_corner(b, key) { result <= key }
+  }
+
+  max(a & x_bits, b & x_bits) | max(a & y_bits, b & y_bits)
+}
+
+// The last key that differs from `start` only in its trailing zeros.
+fn end_of_stretch(start: u64) -> u64 {
+  claim result >= start
+  claim every key: u64 {
+    if start <= key <= result {
+      is_within_corner(start, key) and is_within_corner(key, result)
+    }
+  }
+
+  start | (start -% 1)
 }
