@@ -70,6 +70,8 @@ pub fn Rectangle.area(self) -> i128 {
 // A rectangle in the form that a search needs: the keys of its two corners.
 pub type Window { low: u64, high: u64 } where is_within_corner(low, high)
 
+pub const whole_grid = Window { low: 0, high: u64.max_value() }
+
 pub fn Rectangle.window(self) -> Window {
   proof keys_keep_order(@low, @high)
   Window { low: @low.key(), high: @high.key() }

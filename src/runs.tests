@@ -1,0 +1,71 @@
+import system { FakeDisk }
+import ./passes { into_set }
+import ./zorder { Cell, Rectangle, cell_at }
+
+with Fs, Disk, FileInfo, FileControl = FakeDisk.new()
+
+type Near = i32 where -4 <= it <= 4
+type BlockSize = Int where 1 <= it <= 5
+
+fn read_all(edit reader: Reader) -> List<Pass> {
+  var found = List<Pass>()
+  while reader.next_batch() is some(batch) { found.extend(batch) }
+  found
+}
+
+fn read_whole(run: Run) -> List<Pass> {
+  var reader = open(".", run)
+  read_all(edit reader)
+}
+
+// One pass over each cell of a square that has its corner at the origin.
+fn square(side: Size) -> List<Pass> {
+  into_set(List.filled_by(side * side, i => {
+    Pass { key: Cell { x: i32(i % side), y: i32(i / side) }.key(), shift: 0, number: 1 }
+  }))
+}
+
+test "a run reads back as it was written" (any_passes: List<Pass>, block_size: BlockSize) {
+  set = into_set(any_passes)
+  run = write(".", 1, block_size, add => add(set))
+  expect run.pass_count == set.size
+  expect read_whole(run) == set
+}
+
+test "a window gives exactly the passes in its rectangle" (
+  spots: List<(Near, Near, u32)>,
+  corners: (Near, Near, Near, Near),
+  block_size: BlockSize,
+) {
+  set = into_set(spots.map(((x, y, number)) => Pass { key: Cell { x, y }.key(), shift: 0, number }))
+  (x1, y1, x2, y2) = corners
+  rectangle = Rectangle.between(Cell { x: x1, y: y1 }, Cell { x: x2, y: y2 })
+  var reader = open(".", write(".", 1, block_size, add => add(set)), rectangle.window())
+  expect read_all(edit reader) == set.filter(pass => rectangle.has(cell_at(pass.key)))
+}
+
+test "four cells in the middle take four blocks, though half the keys lie between them" {
+  middle = Rectangle.between(Cell { x: 31, y: 31 }, Cell { x: 32, y: 32 })
+  var reader = open(".", write(".", 1, 16, add => add(square(64))), middle.window())
+  expect read_all(edit reader).size == 4
+  expect reader.blocks_read == 4 and reader.block_count() == 256
+}
+
+test "a change to any byte is noticed, and so is a file that's cut short" {
+  run = write(".", 1, 4, add => add(square(3)))
+  intact = io.read("000001.run")
+  for at in 0..intact.size {
+    var changed = copy intact
+    changed[at] ^= 1
+    for contents in [changed, copy intact[..at]] {
+      io.save("000001.run", contents)
+      expect read_whole(run) fails Damaged { .. }
+    }
+  }
+}
+
+test "another run's file is noticed" {
+  run = write(".", 1, add => add([Pass { key: 5, shift: 0, number: 1 }]))
+  _ = write(".", 1, add => add([Pass { key: 5, shift: 0, number: 2 }]))
+  expect read_whole(run) fails Damaged { .. }
+}
