@@ -1,0 +1,44 @@
+import system { FakeDisk }
+import ./passes { into_set }
+import ./runs
+
+with Fs, Disk, FileInfo, FileControl = FakeDisk.new()
+
+// With so few values, runs often share a pass.
+type Small = u8 where it < 5
+type BlockSize = Int where 1 <= it <= 4
+
+fn set_of(pairs: [(Small, Small)]) -> List<Pass> {
+  into_set(pairs.map(((key, number)) => Pass { key, shift: 0, number }))
+}
+
+test "a merge gives each pass once, in order, wherever the blocks end" (
+  files: List<(List<(Small, Small)>, BlockSize)>,
+  extra: List<(Small, Small)>,
+) {
+  var readers = List<Reader>(), everything = copy extra
+  for id, (pairs, block_size) in files {
+    run = runs.write(".", id, block_size, add => add(set_of(pairs)))
+    readers.push(runs.open(".", run))
+    everything.extend(pairs)
+  }
+
+  var merged = List<Pass>()
+  merge(edit readers, set_of(extra), batch => merged.extend(batch))
+  expect merged == set_of(everything)
+}
+
+expect settled_count([]) == 0
+expect settled_count([100, 30, 10]) == 3
+expect settled_count([100, 10, 10]) == 1
+expect settled_count([100, 60, 30, 20]) == 0
+
+test "a thousand equal shifts never need more than ten files" {
+  var sizes = List<Size>()
+  for _ in 0..1000 {
+    sizes.push(7)
+    merged = sizes.split_off(settled_count(sizes))
+    if not merged.is_empty() { sizes.push(merged.sum()) }
+    expect sizes.size <= 10
+  }
+}
