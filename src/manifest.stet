@@ -47,6 +47,11 @@ pub fn Manifest.open_runs(self) -> List<Run> {
 
 pub fn Manifest.all_runs(self) -> List<Run> { @sealed_runs + @open_runs() }
 
+pub fn Manifest.lists(self, id: Size) -> Bool {
+  @sealed_runs.any(run => run.id == id)
+    or @shifts.any((_, shift) => shift.state is :open(run) and run.id == id)
+}
+
 // Returns the number for this shift's passes, and the run that has them unless the shift is new.
 pub fn Manifest.shift_to_record(self, name: Str) -> (u32, Run?) {
   shift = @shifts.get(name) else return (@next_shift_number, none)

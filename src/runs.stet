@@ -23,10 +23,20 @@ pub data Run {
 pub data Damaged { file: Text }
 
 Damaged is Shown {
-  fn text(self) -> LogLine { "{@file} is damaged" }
+  fn text(self) -> LogLine { "the file {@file} is damaged" }
 }
 
-pub fn file_name(id: Size) -> Text { "{id.zero_pad(6)}.run" }
+fn file_name(id: Size) -> Text { "{id.zero_pad(6)}.run" }
+
+// Returns none for a file that isn't a run.
+pub fn id_of(name: Str) -> Size? {
+  digits = try name.strip_suffix(".run")
+  id = try Size.of(try digits.to_int())
+  if file_name(id) == name { id } else { none }
+}
+
+// A power cut may bring the file back, which is harmless once no manifest lists it.
+pub fn remove(folder: Path, id: Size) { io.remove("{folder}/{file_name(id)}", durable: false) }
 
 // Writes the passes that `fill` adds, which have to ascend. The file is durable when this returns.
 // `block_size` counts passes.

@@ -69,3 +69,6 @@ test "another run's file is noticed" {
   _ = write(".", 1, add => add([Pass { key: 5, shift: 0, number: 2 }]))
   expect read_whole(run) fails Damaged { .. }
 }
+
+expect id_of("000012.run") == 12 and id_of("1234567.run") == 1_234_567
+expect ["12.run", "+00012.run", "000012.run.bak", "manifest"].all(name => id_of(name) is none)

@@ -1,0 +1,103 @@
+// The storage engine. A store is a folder with a manifest and the runs that it lists.
+//
+// Every change writes its new runs, then saves the manifest, and only then removes the old runs.
+// The save is atomic, so a kill leaves the store as it was before or after, and at worst some
+// unlisted files, which the next change removes.
+import file_changes
+import file_trees
+import io
+import ./manifest as manifests { Manifest, keeps_sealed_shifts }
+import ./merging
+import ./passes { Pass, into_set }
+import ./runs { Damaged, Reader, Run }
+
+pub type FolderError = not_a_store(Text) | not_empty(Text)
+
+FolderError is Shown {
+  fn text(self) -> LogLine {
+    match self {
+      :not_a_store(folder) => "there's no store in {folder}"
+      :not_empty(folder) => "the folder {folder} has other files in it, and no manifest"
+    }
+  }
+}
+
+// Makes an empty store. One that's there already keeps its passes.
+pub fn create(folder: Path) {
+  io.make_folders(folder)
+  _lock = io.lock("{folder}/")
+  if io.exists("{folder}/manifest") { return save(folder, load(folder)) }
+
+  // If these were runs that had lost their manifest, a new one would have them all removed.
+  if not io.list_names(folder).all(name => file_trees.is_unfinished(name)) {
+    fail FolderError.not_empty("{folder}")
+  }
+
+  save(folder, Manifest.new())
+}
+
+pub data Recorded { new_count: Size, shift_count: Size }
+
+// Adds all of these passes to an open or new shift, or else none of them.
+pub fn record(folder: Path, shift: Str, take log: List<Pass>) -> Recorded {
+  var set = into_set(log), recorded = Recorded { new_count: 0, shift_count: 0 }
+  change(folder, (edit manifest) => {
+    (number, earlier) = manifest.shift_to_record(shift)
+    for edit pass in set { pass.shift = number }
+
+    inputs: List<Run> = if earlier is some(run) { [run] } else { [] }
+    merged = write_merged(folder, manifest.next_run_id, inputs, replace(edit set, []))
+    manifest.record(shift, merged)
+    recorded = Recorded {
+      new_count: merged.pass_count - (earlier?.pass_count else 0),
+      shift_count: merged.pass_count,
+    }
+  })
+
+  recorded
+}
+
+pub fn load(folder: Path) -> Manifest {
+  path: Path = "{folder}/manifest"
+  saved = io.read(path) catch io.Error { reason: :missing, .. } {
+    fail FolderError.not_a_store("{folder}")
+  }
+
+  manifests.decode(saved) else fail Damaged { file: "{path}" }
+}
+
+// Every change to a store goes through here, one at a time. It saves even a manifest that hasn't
+// changed, since whoever wrote that one may have been killed before it was durable.
+fn change<E>(folder: Path, update: fn(edit Manifest) fails E) {
+  _lock = io.lock("{folder}/") catch io.Error { reason: :missing, .. } {
+    fail FolderError.not_a_store("{folder}")
+  }
+
+  was = load(folder)
+  var now = copy was
+  update(edit now)
+  if not keeps_sealed_shifts(was, now) { panic("a change would alter a sealed shift") }
+  if not now.is_balanced() {
+    panic("a change would lose a sealed pass, or count one twice")
+  }
+
+  save(folder, now)
+
+  // The change has been made, so this can't fail it.
+  remove_unlisted(folder, now) catch e { Log.line("roller: old files were left for later: {e}") }
+}
+
+fn save(folder: Path, manifest: Manifest) { io.save("{folder}/manifest", manifest.encode()) }
+
+fn write_merged(folder: Path, id: Size, inputs: [Run], take extra: List<Pass> = []) -> Run {
+  var readers: List<Reader> = inputs.map(run => runs.open(folder, run))
+  runs.write(folder, id, add => merging.merge(edit readers, replace(edit extra, []), add))
+}
+
+fn remove_unlisted(folder: Path, manifest: Manifest) {
+  for name in io.list_names(folder) {
+    if runs.id_of(name) is some(id) and not manifest.lists(id) { runs.remove(folder, id) }
+  }
+
+  _ = file_changes.remove_temps(folder)
+}
