@@ -1,10 +1,27 @@
 // The command that drives the store.
 import cli
+import file_changes
 import io
 import ./manifest
 import ./roller_log
 import ./runs
 import ./store
+
+// Nothing writes to a store in a way that the claims on these functions don't cover.
+claim never uses files except [
+  files.read,
+  io.make_folders,
+  io.lock,
+  store.save,
+  runs.write,
+  runs.remove,
+  file_changes.remove_temps,
+]
+
+claim never uses store.save except [store.create, store.change]
+
+// A run is removed only once a manifest that doesn't list it is durable.
+claim before runs.remove(_, id) { last store.save(_, saved) returned _ and not saved.lists(id) }
 
 // Keeps road roller passes in the folder STORE, and reports how well the ground is compacted.
 data Options { store: cli.File, command: Command }
@@ -14,6 +31,8 @@ Options is cli.Cli { store as "STORE", command as "COMMAND" }
 type Command =
   | init                                            // make an empty store
   | record(shift: ShiftName, log: cli.FileOrDash?)  // add a log of "X Y PASS" lines to a shift
+  | seal(shift: ShiftName)                          // make a shift's passes final
+  | discard(shift: ShiftName)                       // forget a shift that isn't sealed
   | shifts                                          // list the shifts
 
 type ShiftName = Text where is_one_word(it), "has to be one word"
@@ -32,6 +51,13 @@ fn record(folder: Path, shift: Str, log: Path?) {
   )
 }
 
+fn seal(folder: Path, shift: Str) {
+  claim before Console.print(_) { store.seal returned _ }
+
+  pass_count = store.seal(folder, shift)
+  Console.print("{shift}: sealed with {pass_count.with_noun("pass", "passes")}")
+}
+
 fn list_shifts(folder: Path) {
   for name, shift in store.load(folder).shifts {
     state = match shift.state {
@@ -47,6 +73,8 @@ fn run(folder: Path, command: Command) {
   match command {
     :init => store.create(folder)
     :record(shift, log) => record(folder, shift, log?.path())
+    :seal(shift) => seal(folder, shift)
+    :discard(shift) => store.discard(folder, shift)
     :shifts => list_shifts(folder)
   }
 }

@@ -28,6 +28,12 @@ fn failure(exit_code: Int, message: Str) -> CommandResult {
   CommandResult { exit_code, stderr: "roller: {message}\n" }
 }
 
+fn damage(path: Str) {
+  var contents = scenarios.read_file_bytes(path) else panic("{path} should exist")
+  contents[0] ^= 1
+  write_file(path, contents)
+}
+
 test "a pass counts once, however often it's sent" with scenarios {
   with_store(() => {
     expect output("record mon a.log") == "mon: 3 new, 0 repeated, 3 in the shift\n"
@@ -63,12 +69,40 @@ test "only init makes a store, and it never empties one" with scenarios {
   })
 }
 
-test "a change removes the runs that it replaces, and no other files" with scenarios {
+test "a change removes the runs that it replaces or a kill left, and no other files"
+    with scenarios {
   with_store(() => {
+    write_file("s/000009.run", "left by a kill")
     write_file("s/notes.txt", "mine")
     run_all(["record mon a.log", "record mon b.log"])
     expect scenarios.read_file_bytes("s/000001.run") is none
+    expect read_file("s/000009.run") is none
     expect read_file("s/notes.txt") == "mine"
+  })
+}
+
+test "a sealed shift is final" with scenarios {
+  with_store(() => {
+    run_all(["record mon a.log"])
+    expect output("seal mon") == "mon: sealed with 3 passes\n"
+    expect output("seal mon") == "mon: sealed with 3 passes\n"
+
+    refusal = failure(1, "shift mon is sealed, so its passes are final")
+    expect run_command("s record mon b.log") == refusal
+    expect run_command("s discard mon") == refusal
+    expect run_command("s seal tue") == failure(1, "there's no shift tue")
+    expect output("shifts") == "mon sealed 3\n"
+  })
+}
+
+test "a damaged shift isn't sealed, and can be recorded again" with scenarios {
+  with_store(() => {
+    run_all(["record mon a.log"])
+    damage("s/000001.run")
+    expect run_command("s seal mon") == failure(3, "the file s/000001.run is damaged or missing")
+
+    run_all(["discard mon", "record mon b.log", "seal mon"])
+    expect output("shifts") == "mon sealed 2\n"
   })
 }
 
@@ -87,4 +121,28 @@ test "two logs that are recorded at once are both kept" with scenarios {
   with_store(() => check_concurrent("s record mon a.log", "s record mon b.log", reads: [
     "s shifts",
   ]))
+}
+
+test "whatever fails, a shift is sealed whole or not at all" with scenarios {
+  with_store(() => {
+    run_all(["record mon a.log"])
+    check_all_or_nothing("s seal mon", reads: ["s shifts"])
+  })
+}
+
+test "whatever fails, a shift is discarded whole or not at all" with scenarios {
+  with_store(() => {
+    run_all(["record mon a.log"])
+
+    // Its file may stay until the next change, but no manifest lists it.
+    check_all_or_nothing("s discard mon", reads: ["s shifts"], ignored_files: ["s/000001.run"])
+  })
+}
+
+test "a log that races a seal is in the shift or refused" with scenarios {
+  with_store(() => {
+    run_all(["record mon a.log"])
+    (first, second) = each(("seal mon", "record mon b.log"), ("record mon b.log", "seal mon"))
+    check_concurrent("s {first}", "s {second}", reads: ["s shifts"])
+  })
 }

@@ -70,8 +70,8 @@ pub fn Manifest.record(edit self, name: Str, run: Run) {
   @next_run_id = run.id + 1
 }
 
-// Sealing a shift again changes nothing.
-pub fn Manifest.seal(edit self, name: Str) {
+// Returns how many passes the shift has. Sealing it again changes nothing.
+pub fn Manifest.seal(edit self, name: Str) -> ignorable Size {
   claim keeps_sealed_shifts(old self, self)
   claim succeeds == (old @shifts).has(name)
   claim if succeeds { @is_sealed(name) }
@@ -81,9 +81,12 @@ pub fn Manifest.seal(edit self, name: Str) {
   }
 
   edit shift = @shifts.get(name) else fail Refusal.no_such_shift(name)
-  :open(run) = shift.state else return
-  @sealed_runs.push(run)
-  shift.state = :sealed(run.pass_count)
+  if shift.state is :open(run) {
+    @sealed_runs.push(run)
+    shift.state = :sealed(run.pass_count)
+  }
+
+  shift.pass_count()
 }
 
 pub fn Manifest.discard(edit self, name: Str) {

@@ -23,7 +23,7 @@ pub data Run {
 pub data Damaged { file: Text }
 
 Damaged is Shown {
-  fn text(self) -> LogLine { "the file {@file} is damaged" }
+  fn text(self) -> LogLine { "the file {@file} is damaged or missing" }
 }
 
 fn file_name(id: Size) -> Text { "{id.zero_pad(6)}.run" }
@@ -35,8 +35,7 @@ pub fn id_of(name: Str) -> Size? {
   if file_name(id) == name { id } else { none }
 }
 
-// A power cut may bring the file back, which is harmless once no manifest lists it.
-pub fn remove(folder: Path, id: Size) { io.remove("{folder}/{file_name(id)}", durable: false) }
+pub fn remove(folder: Path, id: Size) { io.remove("{folder}/{file_name(id)}") }
 
 // Writes the passes that `fill` adds, which have to ascend. The file is durable when this returns.
 // `block_size` counts passes.
@@ -139,10 +138,17 @@ pub type Reader {
 }
 
 pub fn open(folder: Path, run: Run, window: Window = whole_grid) -> Reader {
-  file = io.open("{folder}/{file_name(run.id)}")
+  path: Path = "{folder}/{file_name(run.id)}"
+  file = io.open(path) catch io.Error { reason: :missing, .. } { fail Damaged { file: "{path}" } }
   encoded = read_checked(file, run.index_offset, run.index_size, run.index_checksum)
   index = bytes.try_decode<Index>(encoded) else fail Damaged { file: file.name }
   Reader { file, index, window }
+}
+
+// Reads all of a run, and fails if it's damaged.
+pub fn verify(folder: Path, run: Run) {
+  var reader = open(folder, run)
+  while reader.next_batch() is not none {}
 }
 
 pub fn Reader.block_count(self) -> Size { @index.blocks.size }

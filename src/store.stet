@@ -57,6 +57,25 @@ pub fn record(folder: Path, shift: Str, take log: List<Pass>) -> Recorded {
   recorded
 }
 
+// Makes a shift final, and returns how many passes it has. It's durable when this returns.
+pub fn seal(folder: Path, shift: Str) -> Size {
+  claim if succeeds { last save(_, saved) returned _ and saved.is_sealed(shift) }
+
+  var pass_count = 0
+  change(folder, (edit manifest) => {
+    // Damage is best found now, while the shift can still be discarded and recorded again.
+    if manifest.shifts.get(shift)?.state is some(:open(run)) { runs.verify(folder, run) }
+    pass_count = manifest.seal(shift)
+  })
+
+  pass_count
+}
+
+// Forgets an open shift and its passes.
+pub fn discard(folder: Path, shift: Str) {
+  change(folder, (edit manifest) => manifest.discard(shift))
+}
+
 pub fn load(folder: Path) -> Manifest {
   path: Path = "{folder}/manifest"
   saved = io.read(path) catch io.Error { reason: :missing, .. } {
@@ -69,6 +88,10 @@ pub fn load(folder: Path) -> Manifest {
 // Every change to a store goes through here, one at a time. It saves even a manifest that hasn't
 // changed, since whoever wrote that one may have been killed before it was durable.
 fn change<E>(folder: Path, update: fn(edit Manifest) fails E) {
+  claim before save(_, now) {
+    last load returned was and keeps_sealed_shifts(was, now) and now.is_balanced()
+  }
+
   _lock = io.lock("{folder}/") catch io.Error { reason: :missing, .. } {
     fail FolderError.not_a_store("{folder}")
   }

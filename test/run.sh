@@ -22,4 +22,6 @@ expect 0 '' site init
 expect 0 'mon: 3 new, 0 repeated, 3 in the shift' site record mon log
 expect 0 'mon: 0 new, 3 repeated, 3 in the shift' site record mon < log
 expect 0 'mon open 3' site shifts
+expect 0 'mon: sealed with 3 passes' site seal mon
+expect 1 '' site record mon log
 expect 2 '' site flatten
