@@ -10,6 +10,8 @@ import ./manifest as manifests { Manifest, keeps_sealed_shifts }
 import ./merging
 import ./passes { Pass, into_set }
 import ./runs { Damaged, Reader, Run }
+import ./totals { Totals }
+import ./zorder { Rectangle }
 
 pub type FolderError = not_a_store(Text) | not_empty(Text)
 
@@ -74,6 +76,35 @@ pub fn seal(folder: Path, shift: Str) -> Size {
 // Forgets an open shift and its passes.
 pub fn discard(folder: Path, shift: Str) {
   change(folder, (edit manifest) => manifest.discard(shift))
+}
+
+pub data Survey { totals: Totals, shifts_left_out: Size, blocks_read: Size, block_count: Size }
+
+// Counts the passes of each cell in a rectangle, as the store stood at one moment. It takes no
+// lock, so it neither waits for a change nor holds one up.
+pub fn query(folder: Path, rectangle: Rectangle, includes_open: Bool) -> Survey {
+  var manifest = load(folder)
+  loop {
+    wanted = if includes_open { manifest.all_runs() } else { copy manifest.sealed_runs }
+    var readers = wanted.map(
+      run => runs.open(folder, run, rectangle.window())
+    ) catch Damaged(damage) {
+      // A change may have replaced the run since the manifest was read.
+      newer = load(folder)
+      if newer == manifest { fail damage }
+      manifest = newer
+      continue
+    }
+
+    var totals = Totals.new()
+    merging.merge(edit readers, batch => for pass in batch { totals.add(pass) })
+    return Survey {
+      totals,
+      shifts_left_out: if includes_open { 0 } else { manifest.open_runs().size },
+      blocks_read: readers.sum(reader => reader.blocks_read),
+      block_count: readers.sum(reader => reader.block_count()),
+    }
+  }
 }
 
 pub fn load(folder: Path) -> Manifest {

@@ -1,0 +1,36 @@
+// Counts the passes of each cell.
+import ./passes { Pass }
+
+pub data Total { key: u64, count: Size }
+
+// Has an entry for each cell that has a pass, in Z-order.
+pub type Totals { pub readonly cells: List<Total> = [], last: Pass? = none }
+  claim if @last is some(pass) {
+    @cells.last() is some(total) and total.key == pass.key
+  } else {
+    @cells.is_empty()
+  }
+  claim every i in 1..@cells.size { @cells[i - 1].key < @cells[i].key }
+
+pub fn Totals.new() -> Totals { Totals {} }
+
+pub spec fn Totals.count_at(self, key: u64) -> Int {
+  @cells.sum(total => if total.key == key { total.count } else { 0 })
+}
+
+// Passes have to ascend, so none can be added twice.
+pub fn Totals.add(edit self, pass: Pass) {
+  claim every key: u64 {
+    @count_at(key) == (old self).count_at(key) + Int(key == pass.key)
+  }
+
+  if @last is some(last) and pass <= last { panic("a pass is repeated or out of order") }
+
+  if @last?.key == pass.key {
+    @cells[@cells.size - 1].count += 1
+  } else {
+    @cells.push(Total { key: pass.key, count: 1 })
+  }
+
+  @last = pass
+}
