@@ -3,9 +3,11 @@ import cli
 import file_changes
 import io
 import ./manifest
+import ./report
 import ./roller_log
 import ./runs
 import ./store
+import ./zorder { Cell, Rectangle }
 
 // Nothing writes to a store in a way that the claims on these functions don't cover.
 claim never uses files except [
@@ -29,11 +31,21 @@ data Options { store: cli.File, command: Command }
 Options is cli.Cli { store as "STORE", command as "COMMAND" }
 
 type Command =
-  | init                                            // make an empty store
-  | record(shift: ShiftName, log: cli.FileOrDash?)  // add a log of "X Y PASS" lines to a shift
-  | seal(shift: ShiftName)                          // make a shift's passes final
-  | discard(shift: ShiftName)                       // forget a shift that isn't sealed
-  | shifts                                          // list the shifts
+  | init                                              // make an empty store
+  | record(shift: ShiftName, log: cli.FileOrDash?)    // add a log of "X Y PASS" lines to a shift
+  | seal(shift: ShiftName)                            // make a shift's passes final
+  | discard(shift: ShiftName)                         // forget a shift that isn't sealed
+  | query(x1: i32, y1: i32, x2: i32, y2: i32, Query)  // report on the rectangle with these corners
+  | shifts                                            // list the shifts
+
+data Query {
+  need: report.Need,           // how many passes each cell has to have
+  show: report.View = :cells,  // what to print
+  include_open: Bool,          // count the shifts that aren't sealed, too
+  stats: Bool,                 // say on standard error how many blocks were read
+}
+
+Query is cli.Cli { need as "--need N", show as "--show" }
 
 type ShiftName = Text where is_one_word(it), "has to be one word"
 
@@ -58,6 +70,14 @@ fn seal(folder: Path, shift: Str) {
   Console.print("{shift}: sealed with {pass_count.with_noun("pass", "passes")}")
 }
 
+fn query(folder: Path, rectangle: Rectangle, options: Query) {
+  survey = store.query(folder, rectangle, options.include_open)
+  report.write(survey, rectangle, options.need, options.show, line => Console.print(line))
+  if options.stats {
+    Log.line("read {survey.blocks_read} of {survey.block_count} blocks")
+  }
+}
+
 fn list_shifts(folder: Path) {
   for name, shift in store.load(folder).shifts {
     state = match shift.state {
@@ -75,6 +95,8 @@ fn run(folder: Path, command: Command) {
     :record(shift, log) => record(folder, shift, log?.path())
     :seal(shift) => seal(folder, shift)
     :discard(shift) => store.discard(folder, shift)
+    :query(x1, y1, x2, y2, options) =>
+      query(folder, Rectangle.between(Cell { x: x1, y: y1 }, Cell { x: x2, y: y2 }), options)
     :shifts => list_shifts(folder)
   }
 }

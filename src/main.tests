@@ -4,6 +4,13 @@ import server/scenarios {
   write_file,
 }
 
+// Commands that print all that the logs below can put in the store.
+const whole_state: List<Text> = [
+  "s shifts",
+  "s query 0 0 1 1 --need 2",
+  "s query 0 0 1 1 --need 2 --include-open",
+]
+
 // Runs a test on a machine that has two logs, which share a pass, and an empty store in "s".
 fn with_store(scene: fn()) {
   logs: [(Str, [u8])] = [("a.log", "0 0 1\n1 0 1\n0 0 2\n"), ("b.log", "0 0 2\n1 1 2\n")]
@@ -106,6 +113,57 @@ test "a damaged shift isn't sealed, and can be recorded again" with scenarios {
   })
 }
 
+test "a report has every cell, top row first, even those that were never rolled" with scenarios {
+  with_store(() => {
+    run_all(["record mon a.log", "seal mon"])
+    summary = "3 of 4 cells short of 2 passes\n"
+    expect output("query 0 0 1 1 --need 2")
+      == "0 1 0 needs 2\n1 1 0 needs 2\n0 0 2 ok\n1 0 1 needs 1\n{summary}"
+    expect output("query 1 0 0 1 --need 2 --show short")
+      == "0 1 0 needs 2\n1 1 0 needs 2\n1 0 1 needs 1\n{summary}"
+    expect output("query 0 0 1 1 --need 2 --show summary") == summary
+    expect run_command("s query 0 0 1 1 --need 2 --stats").stderr == "read 1 of 1 blocks\n"
+  })
+}
+
+test "open shifts count only when they're asked for" with scenarios {
+  with_store(() => {
+    run_all(["record mon a.log", "seal mon", "record tue b.log"])
+    expect output("query 0 0 0 0 --need 3")
+      == "0 0 2 needs 1\n1 of 1 cells short of 3 passes, not counting 1 open shift\n"
+    expect output("query 0 0 0 0 --need 3 --include-open")
+      == "0 0 3 ok\n0 of 1 cells short of 3 passes\n"
+  })
+}
+
+test "the ends of the grid can be reported on, and nothing beyond them" with scenarios {
+  with_store(() => {
+    (low, high) = ("-2147483648", "2147483647")
+    corners = ["{low} {low}", "{low} {high}", "{high} {low}", "{high} {high}"]
+    _ = output("record mon", corners.map(corner => "{corner} 4294967295\n").join(""))
+    run_all(["seal mon"])
+    for corner in corners {
+      expect output("query {corner} {corner} --need 1")
+        == "{corner} 1 ok\n0 of 1 cells short of 1 pass\n"
+    }
+
+    expect output("query {low} {low} {high} {high} --need 1 --show summary")
+      == "18446744073709551612 of 18446744073709551616 cells short of 1 pass\n"
+    expect run_command("s query 0 0 2147483648 0 --need 1").exit_code == 2
+    expect run_command("s query 0 0 1 1 --need 0").exit_code == 2
+  })
+}
+
+test "a damaged file gives an error, and no report" with scenarios {
+  with_store(() => {
+    run_all(["record mon a.log", "seal mon"])
+    file = each("s/manifest", "s/000001.run")
+    damage(file)
+    expect run_command("s query 0 0 1 1 --need 1")
+      == failure(3, "the file {file} is damaged or missing")
+  })
+}
+
 test "whatever fails, a store is made whole or not at all" with scenarios {
   with_store(() => check_all_or_nothing("t init", reads: ["t shifts"]))
 }
@@ -113,7 +171,7 @@ test "whatever fails, a store is made whole or not at all" with scenarios {
 test "whatever fails, a log is recorded whole or not at all" with scenarios {
   with_store(() => {
     run_all(["record mon a.log"])
-    check_all_or_nothing("s record {each("mon", "tue")} b.log", reads: ["s shifts"])
+    check_all_or_nothing("s record {each("mon", "tue")} b.log", reads: whole_state)
   })
 }
 
@@ -126,7 +184,7 @@ test "two logs that are recorded at once are both kept" with scenarios {
 test "whatever fails, a shift is sealed whole or not at all" with scenarios {
   with_store(() => {
     run_all(["record mon a.log"])
-    check_all_or_nothing("s seal mon", reads: ["s shifts"])
+    check_all_or_nothing("s seal mon", reads: whole_state)
   })
 }
 
@@ -135,7 +193,7 @@ test "whatever fails, a shift is discarded whole or not at all" with scenarios {
     run_all(["record mon a.log"])
 
     // Its file may stay until the next change, but no manifest lists it.
-    check_all_or_nothing("s discard mon", reads: ["s shifts"], ignored_files: ["s/000001.run"])
+    check_all_or_nothing("s discard mon", reads: whole_state, ignored_files: ["s/000001.run"])
   })
 }
 
@@ -143,6 +201,14 @@ test "a log that races a seal is in the shift or refused" with scenarios {
   with_store(() => {
     run_all(["record mon a.log"])
     (first, second) = each(("seal mon", "record mon b.log"), ("record mon b.log", "seal mon"))
-    check_concurrent("s {first}", "s {second}", reads: ["s shifts"])
+    check_concurrent("s {first}", "s {second}", reads: whole_state)
+  })
+}
+
+test "a query sees the store before or after a change that removes its files" with scenarios {
+  with_store(() => {
+    run_all(["record mon a.log"])
+    change = each("record mon b.log", "discard mon")
+    check_concurrent("s query 0 0 1 1 --need 2 --include-open", "s {change}", reads: whole_state)
   })
 }

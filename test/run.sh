@@ -24,4 +24,6 @@ expect 0 'mon: 0 new, 3 repeated, 3 in the shift' site record mon < log
 expect 0 'mon open 3' site shifts
 expect 0 'mon: sealed with 3 passes' site seal mon
 expect 1 '' site record mon log
+expect 0 '1 0 1 needs 1
+1 of 2 cells short of 2 passes' site query 0 0 1 0 --need 2 --show short
 expect 2 '' site flatten
