@@ -36,6 +36,7 @@ type Command =
   | seal(shift: ShiftName)                            // make a shift's passes final
   | discard(shift: ShiftName)                         // forget a shift that isn't sealed
   | query(x1: i32, y1: i32, x2: i32, y2: i32, Query)  // report on the rectangle with these corners
+  | merge                                             // merge the sealed shifts' files into one
   | shifts                                            // list the shifts
 
 data Query {
@@ -68,6 +69,15 @@ fn seal(folder: Path, shift: Str) {
 
   pass_count = store.seal(folder, shift)
   Console.print("{shift}: sealed with {pass_count.with_noun("pass", "passes")}")
+  _ = Stdout.flush()
+
+  // The seal stands whatever becomes of this.
+  store.merge_newest(folder) catch e { Log.line("roller: the files weren't merged: {e}") }
+}
+
+fn merge(folder: Path) {
+  run_count = store.merge_all(folder)
+  Console.print(if run_count < 2 { "nothing to merge" } else { "merged {run_count} files" })
 }
 
 fn query(folder: Path, rectangle: Rectangle, options: Query) {
@@ -97,6 +107,7 @@ fn run(folder: Path, command: Command) {
     :discard(shift) => store.discard(folder, shift)
     :query(x1, y1, x2, y2, options) =>
       query(folder, Rectangle.between(Cell { x: x1, y: y1 }, Cell { x: x2, y: y2 }), options)
+    :merge => merge(folder)
     :shifts => list_shifts(folder)
   }
 }

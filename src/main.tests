@@ -164,6 +164,33 @@ test "a damaged file gives an error, and no report" with scenarios {
   })
 }
 
+test "a merge leaves one file, and the same totals" with scenarios {
+  with_store(() => {
+    run_all(["record mon a.log", "seal mon", "record tue b.log", "seal tue", "record wed a.log"])
+    before = whole_state.map(command => run_command(command))
+    expect output("merge") == "merged 2 files\n"
+    expect output("merge") == "nothing to merge\n"
+    expect whole_state.map(command => run_command(command)) == before
+  })
+}
+
+test "a merge that meets damage changes nothing, and doesn't undo a seal" with scenarios {
+  with_store(() => {
+    run_all(["record mon b.log", "seal mon", "record tue a.log"])
+    damage("s/000001.run")
+    problem = "the file s/000001.run is damaged or missing"
+    expect run_command("s seal tue") == CommandResult {
+      stdout: "tue: sealed with 3 passes\n",
+      stderr: "roller: the files weren't merged: {problem}\n",
+    }
+
+    expect run_command("s merge") == failure(3, problem)
+
+    damage("s/000001.run")  // This flips the bit back.
+    expect output("query 0 0 0 0 --need 3") == "0 0 3 ok\n0 of 1 cells short of 3 passes\n"
+  })
+}
+
 test "whatever fails, a store is made whole or not at all" with scenarios {
   with_store(() => check_all_or_nothing("t init", reads: ["t shifts"]))
 }
@@ -185,6 +212,32 @@ test "whatever fails, a shift is sealed whole or not at all" with scenarios {
   with_store(() => {
     run_all(["record mon a.log"])
     check_all_or_nothing("s seal mon", reads: whole_state)
+  })
+}
+
+test "whatever fails in a seal that goes on to merge, no pass is lost or doubled" with scenarios {
+  with_store(() => {
+    run_all(["record mon b.log", "seal mon", "record tue a.log"])
+    check_all_or_nothing("s seal tue", reads: whole_state)
+  })
+}
+
+test "whatever fails in a merge, no pass is lost or doubled" with scenarios {
+  with_store(() => {
+    run_all(["record mon a.log", "seal mon", "record tue b.log", "seal tue"])
+    check_all_or_nothing("s merge", reads: whole_state)
+  })
+}
+
+test "a confirmed seal survives whatever stops the command afterward" with scenarios {
+  with_store(() => {
+    run_all(["record mon b.log", "seal mon", "record tue a.log"])
+    printed = simulate(() => run_command("s seal tue").stdout)
+    scenarios.power_loss()
+    if printed.contains("sealed") {
+      expect output("shifts") == "mon sealed 2\ntue sealed 3\n"
+      expect output("query 0 0 0 0 --need 3") == "0 0 3 ok\n0 of 1 cells short of 3 passes\n"
+    }
   })
 }
 
@@ -210,5 +263,14 @@ test "a query sees the store before or after a change that removes its files" wi
     run_all(["record mon a.log"])
     change = each("record mon b.log", "discard mon")
     check_concurrent("s query 0 0 1 1 --need 2 --include-open", "s {change}", reads: whole_state)
+  })
+}
+
+test "a merge can run beside any other command" with scenarios {
+  with_store(() => {
+    run_all(["record mon a.log", "seal mon", "record tue b.log", "seal tue", "record wed a.log"])
+    other = each("query 0 0 1 1 --need 2", "record wed b.log", "merge")
+    (first, second) = each(("merge", other), (other, "merge"))
+    check_concurrent("s {first}", "s {second}", reads: whole_state)
   })
 }

@@ -78,6 +78,32 @@ pub fn discard(folder: Path, shift: Str) {
   change(folder, (edit manifest) => manifest.discard(shift))
 }
 
+// Merges all the sealed runs into one, and returns how many there were.
+pub fn merge_all(folder: Path) -> Size {
+  var run_count = 0
+  change(folder, (edit manifest) => {
+    run_count = manifest.sealed_runs.size
+    merge_from(folder, edit manifest, 0)
+  })
+
+  run_count
+}
+
+// Merges just enough of the newest sealed runs to keep their number small.
+pub fn merge_newest(folder: Path) {
+  change(folder, (edit manifest) => {
+    sizes = manifest.sealed_runs.map(run => run.pass_count)
+    merge_from(folder, edit manifest, merging.settled_count(sizes))
+  })
+}
+
+fn merge_from(folder: Path, edit manifest: Manifest, from: Size) {
+  inputs = manifest.sealed_runs[from..]
+  if inputs.size < 2 { return }
+  merged = write_merged(folder, manifest.next_run_id, inputs)
+  manifest.replace_sealed_runs(from, merged)
+}
+
 pub data Survey { totals: Totals, shifts_left_out: Size, blocks_read: Size, block_count: Size }
 
 // Counts the passes of each cell in a rectangle, as the store stood at one moment. It takes no

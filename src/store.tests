@@ -41,6 +41,16 @@ test "a cell whose passes fill several blocks has them all counted" {
   expect survey.totals.cells.map(total => total.count) == [3000]
 }
 
+test "merging after each seal keeps the files few" {
+  create("s")
+  for day in 1..=16 {
+    _ = record("s", "day-{day}", square(2))
+    _ = seal("s", "day-{day}")
+    merge_newest("s")
+    expect io.list_names("s").count(name => name.ends_with(".run")) == u8(day).count_ones()
+  }
+}
+
 test "a query fails if a run is missing" {
   create("s")
   _ = record("s", "mon", square(1))
