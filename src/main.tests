@@ -126,6 +126,16 @@ test "a report has every cell, top row first, even those that were never rolled"
   })
 }
 
+test "a map shows how many passes each cell lacks" with scenarios {
+  with_store(() => {
+    run_all(["record mon a.log", "seal mon"])
+    expect output("query -1 -1 2 1 --need 2 --show map")
+      == " 1 2222\n 0 2.12\n-1 2222\n11 of 12 cells short of 2 passes\n"
+    expect output("query 0 0 2 0 --need 10 --show map")
+      == "0 89+\n3 of 3 cells short of 10 passes\n"
+  })
+}
+
 test "open shifts count only when they're asked for" with scenarios {
   with_store(() => {
     run_all(["record mon a.log", "seal mon", "record tue b.log"])

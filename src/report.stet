@@ -8,6 +8,7 @@ pub type Need = Int where it >= 1
 pub type View =
   | cells    // a line for every cell
   | short    // a line for each cell that needs more rolling
+  | map      // a character for every cell
   | summary  // only how many there are
 
 // How many more passes a cell needs.
@@ -35,10 +36,30 @@ pub fn write<E>(
         print("{cell.x} {cell.y} {total} ok")
       }
     })
+    :map => draw_map(survey.totals.cells, rectangle, need, print)
     :summary => {}
   }
 
   print(summary(survey, rectangle, need))
+}
+
+// Each row starts with its y. A cell is a dot if it's finished, or else the passes that it needs.
+fn draw_map<E>(totals: [Total], rectangle: Rectangle, need: Need, print: fn(Str) fails E) {
+  label_width = max("{rectangle.low.y}".size, "{rectangle.high.y}".size)
+  var row = ""
+  for_each_cell(totals, rectangle, (cell, total) => {
+    match shortfall(total, need) {
+      0 => row.push('.')
+      10.. => row.push('+')
+      missing => row.add_int(missing)
+    }
+
+    if cell.x == rectangle.high.x {
+      label = "{cell.y}".pad_start(label_width)
+      print("{label} {row}")
+      row.clear()
+    }
+  })
 }
 
 fn summary(survey: Survey, rectangle: Rectangle, need: Need) -> Text {
