@@ -284,3 +284,107 @@ test "a merge can run beside any other command" with scenarios {
     check_concurrent("s {first}", "s {second}", reads: whole_state)
   })
 }
+
+// The model below is written from the spec, and shares no code with the store. With so few shifts,
+// cells and numbers, steps often name the same ones.
+type Day = mon | tue | wed
+type Near = Int where -2 <= it <= 2
+type RunNumber = Int where 1 <= it <= 3
+
+type Step =
+  | record(Day, List<(Near, Near, RunNumber)>)
+  | seal(Day)
+  | discard(Day)
+  | merge
+  | power_cut
+
+type Steps = List<Step> where it.size <= 20
+
+type Model {
+  passes: Set<(Day, Int, Int, Int)> = Set(),
+  open: Set<Day> = Set(),
+  sealed: Set<Day> = Set(),
+}
+
+// Returns false if the step should be refused.
+fn Model.apply(edit self, step: Step) -> Bool {
+  match step {
+    :record(day, log) => {
+      if @sealed.has(day) { return false }
+      @open.add(day)
+      for (x, y, number) in log { @passes.add((day, x, y, number)) }
+    }
+    :seal(day) => {
+      if not @open.has(day) { return @sealed.has(day) }
+      @open.retain(other => other != day)
+      @sealed.add(day)
+    }
+    :discard(day) => {
+      if not @open.has(day) { return false }
+      @open.retain(other => other != day)
+      @passes.retain(pass => pass.0 != day)
+    }
+    :merge | :power_cut => {}
+  }
+
+  true
+}
+
+fn Model.report(self, corners: (Near, Near, Near, Near), need: Int, includes_open: Bool) -> Text {
+  (x1, y1, x2, y2) = corners
+  var text = "", short = 0, area = 0
+  for y in reverse min(y1, y2)..max(y1, y2) + 1 {
+    for x in min(x1, x2)..=max(x1, x2) {
+      total = @passes.count(pass => {
+        pass.1 == x and pass.2 == y and (includes_open or @sealed.has(pass.0))
+      })
+
+      verdict = if total < need { "needs {need - total}" } else { "ok" }
+      text.add("{x} {y} {total} {verdict}\n")
+      short += Int(total < need)
+      area += 1
+    }
+  }
+
+  text.add("{short} of {area} cells short of {need.with_noun("pass", "passes")}")
+  if not includes_open and @open.size > 0 {
+    text.add(", not counting {@open.size.with_noun("open shift", "open shifts")}")
+  }
+
+  text + "\n"
+}
+
+fn exit_code_of(step: Step) -> Int {
+  match step {
+    :record(day, log) => {
+      lines = log.map(((x, y, number)) => "{x} {y} {number}\n")
+      run_command("s record {day.name}", lines.join("")).exit_code
+    }
+    :seal(day) => run_command("s seal {day.name}").exit_code
+    :discard(day) => run_command("s discard {day.name}").exit_code
+    :merge => run_command("s merge").exit_code
+    :power_cut => {
+      scenarios.power_loss()
+      0
+    }
+  }
+}
+
+test "after any commands, reports match a simple model" (
+  steps: Steps,
+  corners: (Near, Near, Near, Near),
+  need: RunNumber,
+) with scenarios {
+  with_store(() => {
+    var model = Model {}
+    for step in steps {
+      expected_code = if model.apply(step) { 0 } else { 1 }
+      expect exit_code_of(step) == expected_code
+    }
+
+    (x1, y1, x2, y2) = corners
+    command = "query {x1} {y1} {x2} {y2} --need {need}"
+    expect output(command) == model.report(corners, need, includes_open: false)
+    expect output("{command} --include-open") == model.report(corners, need, includes_open: true)
+  })
+}
