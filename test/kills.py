@@ -1,0 +1,69 @@
+#!/usr/bin/env python3
+"""Kills the built program at random moments as it records, seals and merges, and checks the totals."""
+import collections
+import os
+import random
+import subprocess
+import time
+
+PROGRAM = os.environ["PROGRAM"]
+SIDE = 120
+rng = random.Random(1)
+kills = collections.Counter()
+
+
+def run(*args):
+    return subprocess.run([PROGRAM, "site", *args], check=True, capture_output=True, text=True).stdout
+
+
+def run_and_kill(delay, *args):
+    """Returns what the command printed, and whether it finished before the kill."""
+    process = subprocess.Popen([PROGRAM, "site", *args], stdout=subprocess.PIPE, text=True)
+    time.sleep(delay)
+    process.kill()
+    output, _ = process.communicate()
+    assert process.returncode in (0, -9), (args, process.returncode)
+    kills[args[0]] += process.returncode != 0
+    return output, process.returncode == 0
+
+
+def ever_later_kills(*args):
+    """Runs a command until it gets to finish, and yields what each try printed."""
+    delay, finished = 0.001, False
+    while not finished:
+        output, finished = run_and_kill(delay, *args)
+        yield output
+        delay *= rng.uniform(1.1, 1.8)
+
+
+def reported_totals():
+    lines = run("query", *map(str, (-SIDE, -SIDE, SIDE, SIDE)), "--need", "1").splitlines()[:-1]
+    rows = (line.split() for line in lines if line.endswith("ok"))
+    return {(int(x), int(y)): int(total) for x, y, total, _ in rows}
+
+
+run("init")
+sealed = collections.Counter()
+for day in range(6):
+    shift = f"day-{day}"
+    passes = [(rng.randint(-SIDE, SIDE), rng.randint(-SIDE, SIDE), rng.randrange(4)) for _ in range(100_000)]
+    with open("log", "w") as log:
+        log.writelines(f"{x} {y} {number}\n" for x, y, number in passes)
+
+    distinct = set(passes)
+    for _ in ever_later_kills("record", shift, "log"):
+        assert run("shifts").splitlines()[day:] in ([], [f"{shift} open {len(distinct)}"])
+
+    with_shift = sealed + collections.Counter((x, y) for x, y, _ in distinct)
+    for output in ever_later_kills("seal", shift):
+        if "sealed" in output or f"{shift} sealed" in run("shifts"):
+            sealed = with_shift
+        assert reported_totals() == sealed, f"wrong totals after a seal of {shift}"
+
+    assert sealed == with_shift
+    if day % 3 == 2:
+        for _ in ever_later_kills("merge"):
+            assert reported_totals() == sealed, "wrong totals after a merge"
+
+assert len(os.listdir("site")) == 2, f"files were left behind: {os.listdir('site')}"
+print(f"kills that landed: {dict(kills)}")

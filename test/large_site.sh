@@ -1,0 +1,35 @@
+#!/bin/sh
+# Stores 8 million passes over a million cells, and checks the totals and how little a query reads.
+set -eu
+
+check() {
+  [ "$1" = "$2" ] || { echo "expected '$2', but got '$1'"; exit 1; }
+}
+
+# Four runs cover the site, except that the last one misses the row at y = 17.
+awk 'BEGIN {
+  for (run = 1; run <= 4; run++)
+    for (y = -500; y < 500; y++)
+      for (x = -500; x < 500; x++)
+        if (run < 4 || y != 17) print x, y, run
+}' > log
+
+"$PROGRAM" site init
+for shift in mon tue; do
+  "$PROGRAM" site record $shift log
+  check "$("$PROGRAM" site record $shift log)" "$shift: 0 new, 3999000 repeated, 3999000 in the shift"
+  "$PROGRAM" site seal $shift
+done
+check "$("$PROGRAM" site merge)" 'nothing to merge'
+
+"$PROGRAM" site query -500 -500 499 499 --need 8 > report
+check "$(grep -c ' 8 ok$' report)" 999000
+check "$(grep -c ' 17 6 needs 2$' report)" 1000
+check "$(tail -n 1 report)" '1000 of 1000000 cells short of 8 passes'
+
+# Most of the store's keys lie between the corners of this square, which spans the origin.
+"$PROGRAM" site query -2 -2 1 1 --need 8 --show summary --stats > report 2> stats
+check "$(cat report)" '0 of 16 cells short of 8 passes'
+read -r _ blocks_read _ block_count _ < stats
+check "$block_count" 7811
+[ "$blocks_read" -le 8 ] || { echo "four runs of keys took $blocks_read blocks"; exit 1; }
