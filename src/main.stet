@@ -9,7 +9,8 @@ import ./runs
 import ./store
 import ./zorder { Cell, Rectangle }
 
-// Nothing writes to a store in a way that the claims on these functions don't cover.
+// These are the only ways that files change, so no command can get around the rules below, or the
+// one on `store.change`.
 claim never uses files except [
   files.read,
   io.make_folders,

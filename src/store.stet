@@ -48,7 +48,7 @@ pub fn record(folder: Path, shift: Str, take log: List<Pass>) -> Recorded {
     for edit pass in set { pass.shift = number }
 
     inputs: List<Run> = if earlier is some(run) { [run] } else { [] }
-    merged = write_merged(folder, manifest.next_run_id, inputs, replace(edit set, []))
+    merged = write_merged(folder, manifest, inputs, replace(edit set, []))
     manifest.record(shift, merged)
     recorded = Recorded {
       new_count: merged.pass_count - (earlier?.pass_count else 0),
@@ -100,7 +100,7 @@ pub fn merge_newest(folder: Path) {
 fn merge_from(folder: Path, edit manifest: Manifest, from: Size) {
   inputs = manifest.sealed_runs[from..]
   if inputs.size < 2 { return }
-  merged = write_merged(folder, manifest.next_run_id, inputs)
+  merged = write_merged(folder, manifest, inputs)
   manifest.replace_sealed_runs(from, merged)
 }
 
@@ -169,7 +169,16 @@ fn change<E>(folder: Path, update: fn(edit Manifest) fails E) {
 
 fn save(folder: Path, manifest: Manifest) { io.save("{folder}/manifest", manifest.encode()) }
 
-fn write_merged(folder: Path, id: Size, inputs: [Run], take extra: List<Pass> = []) -> Run {
+// Writes the manifest's next run, in place of any file that a killed change left under that id.
+fn write_merged(
+  folder: Path,
+  manifest: Manifest,
+  inputs: [Run],
+  take extra: List<Pass> = [],
+) -> Run {
+  id = manifest.next_run_id
+  if manifest.lists(id) { panic("a new run would overwrite a listed one") }
+
   var readers: List<Reader> = inputs.map(run => runs.open(folder, run))
   runs.write(folder, id, add => merging.merge(edit readers, replace(edit extra, []), add))
 }
