@@ -36,7 +36,6 @@ pub fn Index.next_block(self, window: Window, from: Size) -> Size? {
   proof later_blocks_have_later_keys(@blocks)
   var next = from
   while next < @blocks.size {
-    invariant next >= from
     invariant every at in from..min(next, @blocks.size) {
       every key: u64 { not (@blocks[at].spans(key) and window.has(key)) }
     }

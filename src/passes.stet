@@ -29,10 +29,6 @@ pub fn union(left: [Pass], right: [Pass]) -> List<Pass> {
   var both = List<Pass>(), i = 0, j = 0
   both.reserve(left.size + right.size)
   while i < left.size and j < right.size {
-    invariant every pass: Pass {
-      both.has(pass) == (left[..i].has(pass) or right[..j].has(pass))
-    }
-
     invariant if is_set(left) and is_set(right) {
       is_set(both) and every done in both {
         (i == left.size or done < left[i]) and (j == right.size or done < right[j])

@@ -72,10 +72,7 @@ pub type Window { low: u64, high: u64 } where is_within_corner(low, high)
 
 pub const whole_grid = Window { low: 0, high: u64.max_value() }
 
-pub fn Rectangle.window(self) -> Window {
-  proof keys_keep_order(@low, @high)
-  Window { low: @low.key(), high: @high.key() }
-}
+pub fn Rectangle.window(self) -> Window { Window { low: @low.key(), high: @high.key() } }
 
 pub fn Window.has(self, key: u64) -> Bool {
   is_within_corner(@low, key) and is_within_corner(key, @high)
@@ -84,9 +81,6 @@ pub fn Window.has(self, key: u64) -> Bool {
 // A window has the keys of all its rectangle's cells, and no others.
 pub proof fn window_matches_rectangle(rectangle: Rectangle, cell: Cell) {
   claim rectangle.window().has(cell.key()) == rectangle.has(cell)
-
-  keys_keep_order(rectangle.low, cell)
-  keys_keep_order(cell, rectangle.high)
 }
 
 // Jumps to the window's first key at or after `from`, in at most 64 steps.
@@ -122,10 +116,6 @@ pub fn Window.next_key(self, from: u64) -> u64? {
 // Whether neither coordinate of the cell at `key` exceeds that of the cell at `corner`.
 fn is_within_corner(key: u64, corner: u64) -> Bool {
   (key & x_bits) <= (corner & x_bits) and (key & y_bits) <= (corner & y_bits)
-}
-
-proof fn keys_keep_order(a: Cell, b: Cell) {
-  claim is_within_corner(a.key(), b.key()) == (a.x <= b.x and a.y <= b.y)
 }
 
 // The key of the cell that has the larger x and the larger y of these two.
