@@ -18,3 +18,18 @@
 5. Ground with fewer passes than I require is never called finished, even if no roller has been there.
 6. A query jumps over the stretches of keys that lie outside my rectangle.
 7. A damaged file gives me an error, and never a wrong total.
+
+## Other rules
+- X and Y run from -2147483648 to 2147483647, and PASS from 0 to 4294967295. `--need` is at least 1.
+- A shift's name is one word, with no control characters.
+- A log may have blank lines and `#` comments. Its last line has to end with a newline, since a line
+  that was cut short could read as another pass.
+- An empty log opens a shift with no passes, which can be sealed. A shift that was never recorded
+  can't be sealed or discarded.
+- A query's corners may come in any order. It exits with 0 even if cells are short, and its last line
+  says how many open shifts it left out.
+- A seal reads its shift's file first, and refuses if it's damaged.
+- If the merge after a seal fails, the seal stands, and the command warns and exits with 0.
+- A query notices damage only in what it reads. A damaged sealed file can't be repaired, and blocks
+  any merge that includes it.
+- `init` on a store keeps its passes. It refuses any other folder that has files in it.
