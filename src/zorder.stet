@@ -52,11 +52,18 @@ pub data Rectangle { low: Cell, high: Cell } where low.x <= high.x and low.y <= 
 pub fn Rectangle.between(a: Cell, b: Cell) -> Rectangle {
   claim result.has(a) and result.has(b)
 
+  // It has the cells whose x and y both lie between the corners', and no others.
+  claim every cell: Cell {
+    result.has(cell) == (is_between(cell.x, a.x, b.x) and is_between(cell.y, a.y, b.y))
+  }
+
   Rectangle {
     low: Cell { x: min(a.x, b.x), y: min(a.y, b.y) },
     high: Cell { x: max(a.x, b.x), y: max(a.y, b.y) },
   }
 }
+
+spec fn is_between(n: Int, a: Int, b: Int) -> Bool { a <= n <= b or b <= n <= a }
 
 pub fn Rectangle.has(self, cell: Cell) -> Bool {
   @low.x <= cell.x <= @high.x and @low.y <= cell.y <= @high.y
@@ -82,6 +89,9 @@ pub fn Window.has(self, key: u64) -> Bool {
 pub proof fn window_matches_rectangle(rectangle: Rectangle, cell: Cell) {
   claim rectangle.window().has(cell.key()) == rectangle.has(cell)
 }
+
+// So a merge, which reads its runs through this window, leaves nothing out.
+pub proof fn whole_grid_has_every_key(key: u64) { claim whole_grid.has(key) }
 
 // Jumps to the window's first key at or after `from`, in at most 64 steps.
 pub fn Window.next_key(self, from: u64) -> u64? {
