@@ -1,4 +1,5 @@
 // These tests run the real main on a simulated machine.
+import codec
 import server/scenarios {
   CommandResult, check_all_or_nothing, check_concurrent, read_file, remove_file, run_command,
   write_file,
@@ -171,6 +172,37 @@ test "a damaged file gives an error, and no report" with scenarios {
     damage(file)
     expect run_command("s query 0 0 1 1 --need 1")
       == failure(3, "the file {file} is damaged or missing")
+  })
+}
+
+// Don't update these bytes. Stores like this one are in use.
+test "a store that the first release wrote can still be read and changed" with scenarios {
+  files = [
+    (
+      "s/manifest",
+      "800d042a84f401e54f52c3a6c8a105ec05733fd85dba91d0e318290301181b1bb26d22b203"
+        + "0464436d6f6e82c74a766bc179c003004377656482c74a766bc1971785ec05733fd85dba91"
+        + "d0e3182801030c1bb491890502",
+    ),
+    (
+      "s/000001.run",
+      "d5aad5aad5aad5aa95010001abd5aad5aad5aad52a00010000ac0281ceb7a105d74687ab"
+        + "43b402c7fcfa1f55555555555555951bc3ecaed81f00000000000000c000181b",
+    ),
+    (
+      "s/000003.run",
+      "8080808080808080c001020181ceb7a105d74687ab43b402c7fcfa1f00000000000000c0"
+        + "1bf150a8e31f00000000000000c0000c",
+    ),
+  ]
+
+  with_store(() => {
+    for (path, hex) in files { write_file(path, codec.from_hex(hex) else panic("bad hex")) }
+    expect output("shifts") == "mon sealed 3\nwed open 1\n"
+    expect output("record wed", "0 0 1\n") == "wed: 0 new, 1 repeated, 1 in the shift\n"
+    run_all(["seal wed", "merge"])
+    expect output("query -1 0 0 0 --need 3")
+      == "-1 0 1 needs 2\n0 0 3 ok\n1 of 2 cells short of 3 passes\n"
   })
 }
 

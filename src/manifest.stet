@@ -5,11 +5,49 @@ import bytes { Bytes }
 import crc
 import ./runs { Run }
 
-pub data Manifest {
-  shifts: Map<Text, Shift>,  // by name, oldest first
-  sealed_runs: List<Run>,    // the passes of all the sealed shifts, oldest first
-  next_shift_number: u32,
-  next_run_id: Size,  // An id that has been listed is never used again.
+pub type Manifest {
+  pub readonly shifts: Map<Text, Shift>,  // by name, oldest first
+  pub readonly sealed_runs: List<Run>,    // the passes of all the sealed shifts, oldest first
+  pub readonly next_shift_number: u32,
+  pub readonly next_run_id: Size,
+}
+  // Every number and id that's in use is below the next one, which never falls. So none is given
+  // out twice, even after its shift or its run has gone. These are also tested as a manifest is
+  // read, so they take only one look at each shift.
+  claim numbers_ascend(@shifts.values())
+  claim every _, shift in @shifts { shift.number < @next_shift_number }
+  claim every _, shift in @shifts {
+    if shift.state is :open(run) { run.id < @next_run_id }
+  }
+  claim every run in @sealed_runs { run.id < @next_run_id }
+  claim every method {
+    @next_shift_number >= old @next_shift_number and @next_run_id >= old @next_run_id
+  }
+
+spec fn numbers_ascend(shifts: [Shift]) -> Bool {
+  every i in 1..shifts.size { shifts[i - 1].number < shifts[i].number }
+}
+
+// Two shifts never share a number, so their passes can't be taken for each other's.
+pub proof fn shifts_have_their_own_numbers(manifest: Manifest, a: Text, b: Text) {
+  require a != b, manifest.shifts.has(a), manifest.shifts.has(b)
+  claim manifest.shifts[a].number != manifest.shifts[b].number
+
+  later_shifts_have_larger_numbers(manifest.shifts.values())
+}
+
+proof fn later_shifts_have_larger_numbers(shifts: [Shift]) {
+  require numbers_ascend(shifts)
+  claim every j in 0..shifts.size {
+    every i in 0..j { shifts[i].number < shifts[j].number }
+  }
+
+  if shifts.size > 1 { later_shifts_have_larger_numbers(shifts[..shifts.size - 1]) }
+}
+
+// A new run never takes the file of a listed one.
+pub proof fn next_run_id_is_free(manifest: Manifest) {
+  claim not manifest.lists(manifest.next_run_id)
 }
 
 pub Manifest is Bytes { is_saved = true }
@@ -52,8 +90,20 @@ pub fn Manifest.lists(self, id: Size) -> Bool {
     or @shifts.any((_, shift) => shift.state is :open(run) and run.id == id)
 }
 
+// A shift keeps its number, and a new one gets a number that no shift has had.
+pub spec fn Manifest.number_for(self, name: Str) -> u32 {
+  @shifts.get(name)?.number else @next_shift_number
+}
+
+pub spec fn Manifest.open_run(self, name: Str) -> Run? {
+  if @shifts.get(name) is some(shift) and shift.state is :open(run) { run } else { none }
+}
+
 // Returns the number for this shift's passes, and the run that has them unless the shift is new.
 pub fn Manifest.shift_to_record(self, name: Str) -> (u32, Run?) {
+  claim fails == @is_sealed(name)
+  claim if succeeds { result == (@number_for(name), @open_run(name)) }
+
   shift = @shifts.get(name) else return (@next_shift_number, none)
   :open(run) = shift.state else fail Refusal.is_sealed(name)
   (shift.number, run)
@@ -61,8 +111,14 @@ pub fn Manifest.shift_to_record(self, name: Str) -> (u32, Run?) {
 
 // Makes `run` the whole of an open or new shift.
 pub fn Manifest.record(edit self, name: Str, run: Run) {
+  proved require run.id == @next_run_id
   claim keeps_sealed_shifts(old self, self)
   claim fails == (old self).is_sealed(name)
+  claim if fails { identical(self, old self) }
+  claim keeps_other_shifts(old self, self, name) and @sealed_runs == old @sealed_runs
+  claim if succeeds {
+    @shifts.get(name) == Shift { number: (old self).number_for(name), state: :open(run) }
+  }
 
   (number, earlier) = @shift_to_record(name)
   if earlier is none { @next_shift_number += 1 }
@@ -78,7 +134,15 @@ pub fn Manifest.seal(edit self, name: Str) -> ignorable Size {
   claim if (old self).is_sealed(name) { @sealed_runs == old @sealed_runs }
   claim if (old @shifts).get(name) is some(shift) and shift.state is :open(run) {
     @sealed_runs == old @sealed_runs + [run]
+      and @shifts.get(name) == Shift { number: shift.number, state: :sealed(run.pass_count) }
   }
+
+  claim if succeeds {
+    @shifts.get(name) is some(shift) and shift.state == :sealed(result)
+  }
+
+  claim if fails { identical(self, old self) }
+  claim keeps_other_shifts(old self, self, name)
 
   edit shift = @shifts.get(name) else fail Refusal.no_such_shift(name)
   if shift.state is :open(run) {
@@ -91,14 +155,22 @@ pub fn Manifest.seal(edit self, name: Str) -> ignorable Size {
 
 pub fn Manifest.discard(edit self, name: Str) {
   claim keeps_sealed_shifts(old self, self)
+  claim succeeds == ((old self).open_run(name) is not none)
+  claim if succeeds { not @shifts.has(name) } else { identical(self, old self) }
+  claim keeps_other_shifts(old self, self, name) and @sealed_runs == old @sealed_runs
 
   shift = @shifts.get(name) else fail Refusal.no_such_shift(name)
   if shift.state is :sealed(_) { fail Refusal.is_sealed(name) }
+  proof later_shifts_have_larger_numbers(@shifts.values())
   @shifts.retain((other, _) => other != name)
 }
 
 // Puts `merged` in the place of the sealed runs from position `from` on.
 pub fn Manifest.replace_sealed_runs(edit self, from: Size, merged: Run) {
+  proved require from <= @sealed_runs.size and merged.id == @next_run_id
+  claim @sealed_runs == (old @sealed_runs)[..from] + [merged]
+  claim identical(@shifts, old @shifts)
+
   @sealed_runs.truncate(from)
   @sealed_runs.push(merged)
   @next_run_id = merged.id + 1
@@ -110,6 +182,12 @@ pub fn Manifest.is_sealed(self, name: Str) -> Bool {
 
 pub fn keeps_sealed_shifts(was: Manifest, now: Manifest) -> Bool {
   every name, shift in was.shifts { shift.state is :open(_) or now.shifts.get(name) == shift }
+}
+
+spec fn keeps_other_shifts(was: Manifest, now: Manifest, name: Str) -> Bool {
+  every other: Text {
+    other == name or now.shifts.get(other) == was.shifts.get(other)
+  }
 }
 
 // Whether the sealed runs hold as many passes as were sealed. A merge that lost a pass or doubled

@@ -53,3 +53,32 @@ test "a manifest reads back, unless a byte has changed or gone" {
     expect decode(changed) is none and decode(intact[..at]) is none
   }
 }
+
+// This is written as a Manifest is, but has none of its rules.
+data Unchecked {
+  shifts: Map<Text, Shift>,
+  sealed_runs: List<Run>,
+  next_shift_number: u32,
+  next_run_id: Size,
+}
+
+Unchecked is Bytes
+
+fn Unchecked.is_readable(self) -> Bool {
+  bytes.try_decode<Manifest>(bytes.encode(self)) is not none
+}
+
+test "a manifest that would give out a number or an id twice is refused as it's read" {
+  Manifest { shifts, sealed_runs, next_shift_number, next_run_id } = two_shifts()
+  var saved = Unchecked { shifts, sealed_runs, next_shift_number, next_run_id }
+  expect saved.is_readable()
+
+  match each(0..4) {
+    0 => saved.shifts["tue"] = Shift { number: 0, state: :open(run_of(2, 3)) }
+    1 => saved.next_shift_number = 1
+    2 => saved.next_run_id = 2
+    else => saved.sealed_runs = [run_of(3, 5)]
+  }
+
+  expect not saved.is_readable()
+}
