@@ -4,7 +4,7 @@
 import bytes
 import crc
 import io
-import leb128
+import ./blocks
 import ./index { Block, Index }
 import ./passes { Pass }
 import ./zorder { Window, whole_grid }
@@ -89,7 +89,7 @@ fn Writer.add(edit self, pass: Pass) {
 fn Writer.finish_block(edit self) -> List<u8> {
   require @pending.size > 0
 
-  encoded = encode_block(@pending)
+  encoded = blocks.encode(@pending)
   @blocks.push(Block {
     first_key: @pending[0].key,
     last_key: @pending[@pending.size - 1].key,
@@ -101,31 +101,6 @@ fn Writer.finish_block(edit self) -> List<u8> {
   @offset += encoded.size
   @pending.clear()
   encoded
-}
-
-// Each key is written as its distance from the one before, so a typical pass takes three bytes.
-fn encode_block(block: [Pass]) -> List<u8> {
-  var encoded = List<u8>(), key = u64(0)
-  for pass in block {
-    leb128.put(edit encoded, pass.key - key)
-    leb128.put(edit encoded, pass.shift)
-    leb128.put(edit encoded, pass.number)
-    key = pass.key
-  }
-
-  encoded
-}
-
-fn decode_block(encoded: [u8]) -> List<Pass>? {
-  var block = List<Pass>(), key = u64(0), at = 0
-  while at < encoded.size {
-    key = try key.checked_add(try leb128.read(encoded, edit at))
-    shift = try u32.of(try leb128.read(encoded, edit at))
-    number = try u32.of(try leb128.read(encoded, edit at))
-    block.push(Pass { key, shift, number })
-  }
-
-  block
 }
 
 // Reads those passes of a run that lie in a window. It goes on working if the file is removed.
@@ -158,7 +133,7 @@ pub fn Reader.next_batch(edit self) -> List<Pass>? {
   while @index.next_block(@window, @position) is some(at) {
     block = @index.blocks[at]
     encoded = read_checked(@file, block.offset, block.size, block.checksum)
-    var batch = decode_block(encoded) else fail Damaged { file: @file.name }
+    var batch = blocks.decode(encoded) else fail Damaged { file: @file.name }
     @position = at + 1
     @blocks_read += 1
 
