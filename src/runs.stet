@@ -6,7 +6,8 @@ import crc
 import io
 import ./blocks
 import ./index { Block, Index }
-import ./passes { Pass }
+import ./layout { RunFile, has_block }
+import ./passes { Pass, is_set }
 import ./zorder { Window, whole_grid }
 
 const usual_block_size = 1024
@@ -28,6 +29,8 @@ Damaged is Shown {
 
 fn file_name(id: Size) -> Text { "{id.zero_pad(6)}.run" }
 
+pub fn path_of(folder: Path, id: Size) -> Path { "{folder}/{file_name(id)}" }
+
 // Returns none for a file that isn't a run.
 pub fn id_of(name: Str) -> Size? {
   digits = try name.strip_suffix(".run")
@@ -35,7 +38,7 @@ pub fn id_of(name: Str) -> Size? {
   if file_name(id) == name { id } else { none }
 }
 
-pub fn remove(folder: Path, id: Size) { io.remove("{folder}/{file_name(id)}") }
+pub fn remove(folder: Path, id: Size) { io.remove(path_of(folder, id)) }
 
 // Writes the passes that `fill` adds, which have to ascend. The file is durable when this returns.
 // `block_size` counts passes.
@@ -48,7 +51,7 @@ pub fn write<E>(
   require block_size > 0
 
   var writer = Writer {}, index = List<u8>()
-  io.save_with("{folder}/{file_name(id)}", output => {
+  io.save_with(path_of(folder, id), output => {
     fill(
       batch => for pass in batch {
         writer.add(pass)
@@ -105,15 +108,59 @@ fn Writer.finish_block(edit self) -> List<u8> {
 
 // Reads those passes of a run that lie in a window. It goes on working if the file is removed.
 pub type Reader {
-  file: io.File,
+  pub readonly file: io.File,
   index: Index,
-  window: Window,
+  pub readonly window: Window,
   position: Size = 0,
   pub readonly blocks_read: Size = 0,
+  pub readonly given: ProofOnly<List<Pass>> = proof_only([]),  // all its batches so far
+}
+  claim @position <= @index.blocks.size
+  claim every pass in @given { @window.has(pass.key) }
+
+pub spec fn Reader.is_finished(self) -> Bool { @position == @index.blocks.size }
+
+// Whether it has this file's index, and has given just the window's passes in the blocks behind it.
+pub spec fn Reader.follows(self, stored: RunFile) -> Bool {
+  opaque
+  stored.is_valid()
+    and @index == stored.index
+    and @given == within(@window, stored.blocks[..@position].flat_map(block => block))
+}
+
+pub spec fn within(window: Window, passes: [Pass]) -> [Pass] {
+  passes.filter(pass => window.has(pass.key))
+}
+
+// A reader gives each of its file's passes that's in the window once, in order, and nothing else.
+pub proof fn gives_its_window(reader: Reader, stored: RunFile) {
+  require reader.follows(stored)
+  claim is_set(reader.given)
+  claim if reader.is_finished() { reader.given == within(reader.window, stored.passes()) }
+}
+
+// Whether `stored` is this run's file, and every read of that so far has agreed with it.
+pub spec fn is_on_disk(folder: Path, run: Run, stored: RunFile) -> Bool {
+  stored.run == run
+    and stored.is_valid()
+    and io.holds(path_of(folder, run.id).display(), stored.contents)
 }
 
 pub fn open(folder: Path, run: Run, window: Window = whole_grid) -> Reader {
-  path: Path = "{folder}/{file_name(run.id)}"
+  claim never uses files except [files.read]
+  claim if succeeds {
+    result.file.name == path_of(folder, run.id).display()
+      and result.window == window
+      and result.given.is_empty()
+  }
+
+  claim every stored: RunFile {
+    if io.open returned _ and is_on_disk(folder, run, stored) {
+      not fails Damaged and (fails or result.follows(stored))
+    }
+  }
+
+  path = path_of(folder, run.id)
   file = io.open(path) catch io.Error { reason: :missing, .. } { fail Damaged { file: "{path}" } }
   encoded = read_checked(file, run.index_offset, run.index_size, run.index_checksum)
   index = bytes.try_decode<Index>(encoded) else fail Damaged { file: file.name }
@@ -130,19 +177,95 @@ pub fn Reader.block_count(self) -> Size { @index.blocks.size }
 
 // Returns the next few passes, which are never an empty list, or none at the end.
 pub fn Reader.next_batch(edit self) -> List<Pass>? {
+  claim never uses files except [files.read]
+  claim @file.name == old @file.name and @window == old @window
+  claim if succeeds {
+    match result {
+      some(batch) =>
+        batch.size > 0 and @given == old @given + batch and not (old self).is_finished()
+      none => @given == old @given and @is_finished()
+    }
+  }
+
+  // If the file is as it was written, no pass is missed and no damage is reported.
+  claim every stored: RunFile {
+    if (old self).follows(stored) and io.holds(@file.name, stored.contents) {
+      @follows(stored) and not fails Damaged
+    }
+  }
+
   while @index.next_block(@window, @position) is some(at) {
-    block = @index.blocks[at]
-    encoded = read_checked(@file, block.offset, block.size, block.checksum)
-    var batch = blocks.decode(encoded) else fail Damaged { file: @file.name }
+    invariant @given == old @given and @position >= old @position
+    invariant every stored: RunFile {
+      if (old self).follows(stored) and io.holds(@file.name, stored.contents) { @follows(stored) }
+    }
+
+    prove every stored: RunFile {
+      if @follows(stored) {
+        at < stored.blocks.size
+          and within(@window, stored.blocks[..at + 1].flat_map(block => block))
+            == @given + within(@window, stored.blocks[at])
+      }
+    } by {
+      skipping_misses_nothing(stored, @window, @position, at)
+    }
+
+    var batch = @read_block(at)
+    batch.retain(pass => @window.has(pass.key))
+    prove every stored: RunFile {
+      if @follows(stored) and io.holds(@file.name, stored.contents) {
+        batch == within(@window, stored.blocks[at])
+      }
+    }
+
     @position = at + 1
     @blocks_read += 1
-
-    batch.retain(pass => @window.has(pass.key))
+    @given = proof_only(@given + batch)
     if not batch.is_empty() { return batch }
+  }
+
+  prove every stored: RunFile {
+    if @follows(stored) { @given == within(@window, stored.passes()) }
+  } by {
+    skipping_misses_nothing(stored, @window, @position, @index.blocks.size)
   }
 
   @position = @index.blocks.size
   none
+}
+
+proof fn skipping_misses_nothing(stored: RunFile, window: Window, from: Int, to: Int) {
+  require stored.is_valid(), 0 <= from <= to <= stored.blocks.size
+  require every at in from..to {
+    every key: u64 { not (stored.index.blocks[at].spans(key) and window.has(key)) }
+  }
+
+  claim within(window, stored.blocks[..to].flat_map(block => block))
+    == within(window, stored.blocks[..from].flat_map(block => block))
+  decreases to - from
+
+  if from < to {
+    skipping_misses_nothing(stored, window, from, to - 1)
+    prove within(window, stored.blocks[to - 1]).is_empty()
+  }
+}
+
+fn Reader.read_block(self, at: Size) -> List<Pass> {
+  claim every stored: RunFile {
+    if @follows(stored) and io.holds(@file.name, stored.contents) {
+      not fails Damaged and (fails or result == stored.blocks[at])
+    }
+  }
+
+  entry = @index.blocks[at]
+  prove every stored: RunFile {
+    if @follows(stored) {
+      at < stored.blocks.size and has_block(stored.contents, entry, stored.blocks[at])
+    }
+  }
+
+  encoded = read_checked(@file, entry.offset, entry.size, entry.checksum)
+  blocks.decode(encoded) else fail Damaged { file: @file.name }
 }
 
 fn read_checked(file: io.File, offset: Size, size: Size, checksum: u32) -> List<u8> {
