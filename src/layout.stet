@@ -1,14 +1,41 @@
 // Says what it means for a run's file to hold some passes. It's only for proofs.
 import bytes
 import crc
+import io
 import ./blocks
 import ./index { Block, Index }
 import ./passes { Pass, is_set }
 import ./runs { Run }
 
-pub spec data RunFile { run: Run, contents: List<u8>, index: Index, blocks: List<List<Pass>> }
+pub spec data RunFile {
+  run: Run,
+  name: Text,
+  contents: List<u8>,
+  index: Index,
+  blocks: List<List<Pass>>,
+}
 
 pub spec fn RunFile.passes(self) -> [Pass] { @blocks.flat_map(block => block) }
+
+// Whether every read of the file so far has agreed with it. A proof can't know that nobody has
+// changed a file, so this is the condition of each claim about what's read.
+pub spec fn RunFile.is_on_disk(self) -> Bool { io.holds(@name, @contents) }
+
+pub spec fn are_on_disk(files: [RunFile]) -> Bool {
+  every file in files { file.is_on_disk() }
+}
+
+pub spec fn RunFile.belongs_to(self, folder: Path, run: Run) -> Bool {
+  @run == run and @name == runs.path_of(folder, run.id).display() and @is_valid()
+}
+
+pub spec fn belong_to(files: [RunFile], folder: Path, listed: [Run]) -> Bool {
+  files.size == listed.size and every i in 0..files.size { files[i].belongs_to(folder, listed[i]) }
+}
+
+pub spec fn have(files: [RunFile], pass: Pass) -> Bool {
+  any file in files { file.passes().has(pass) }
+}
 
 pub spec fn RunFile.is_valid(self) -> Bool {
   is_set(@passes())

@@ -1,6 +1,6 @@
 import system { FakeDisk }
 import ./passes { into_set }
-import ./runs
+import ./zorder { whole_grid }
 
 with Fs, Disk, FileInfo, FileControl = FakeDisk.new()
 
@@ -16,15 +16,14 @@ test "a merge gives each pass once, in order, wherever the blocks end" (
   files: List<(List<(Small, Small)>, BlockSize)>,
   extra: List<(Small, Small)>,
 ) {
-  var readers = List<Reader>(), everything = copy extra
+  var inputs = List<Run>(), everything = copy extra
   for id, (pairs, block_size) in files {
-    run = runs.write(".", id, block_size, add => add(set_of(pairs)))
-    readers.push(runs.open(".", run))
+    inputs.push(runs.write(".", id, block_size, add => add(set_of(pairs))))
     everything.extend(pairs)
   }
 
-  var merged = List<Pass>()
-  merge(edit readers, set_of(extra), batch => merged.extend(batch))
+  var merger = open(".", inputs, whole_grid, set_of(extra)), merged = List<Pass>()
+  while merger.next_batch() is some(batch) { merged.extend(batch) }
   expect merged == set_of(everything)
 }
 

@@ -108,7 +108,7 @@ fn Writer.finish_block(edit self) -> List<u8> {
 
 // Reads those passes of a run that lie in a window. It goes on working if the file is removed.
 pub type Reader {
-  pub readonly file: io.File,
+  file: io.File,
   index: Index,
   pub readonly window: Window,
   position: Size = 0,
@@ -124,6 +124,7 @@ pub spec fn Reader.is_finished(self) -> Bool { @position == @index.blocks.size }
 pub spec fn Reader.follows(self, stored: RunFile) -> Bool {
   opaque
   stored.is_valid()
+    and @file.name == stored.name
     and @index == stored.index
     and @given == within(@window, stored.blocks[..@position].flat_map(block => block))
 }
@@ -139,23 +140,11 @@ pub proof fn gives_its_window(reader: Reader, stored: RunFile) {
   claim if reader.is_finished() { reader.given == within(reader.window, stored.passes()) }
 }
 
-// Whether `stored` is this run's file, and every read of that so far has agreed with it.
-pub spec fn is_on_disk(folder: Path, run: Run, stored: RunFile) -> Bool {
-  stored.run == run
-    and stored.is_valid()
-    and io.holds(path_of(folder, run.id).display(), stored.contents)
-}
-
 pub fn open(folder: Path, run: Run, window: Window = whole_grid) -> Reader {
   claim never uses files except [files.read]
-  claim if succeeds {
-    result.file.name == path_of(folder, run.id).display()
-      and result.window == window
-      and result.given.is_empty()
-  }
-
+  claim if succeeds { result.window == window and result.given.is_empty() }
   claim every stored: RunFile {
-    if io.open returned _ and is_on_disk(folder, run, stored) {
+    if io.open returned _ and stored.belongs_to(folder, run) and stored.is_on_disk() {
       not fails Damaged and (fails or result.follows(stored))
     }
   }
@@ -178,7 +167,7 @@ pub fn Reader.block_count(self) -> Size { @index.blocks.size }
 // Returns the next few passes, which are never an empty list, or none at the end.
 pub fn Reader.next_batch(edit self) -> List<Pass>? {
   claim never uses files except [files.read]
-  claim @file.name == old @file.name and @window == old @window
+  claim @window == old @window
   claim if succeeds {
     match result {
       some(batch) =>
@@ -189,15 +178,13 @@ pub fn Reader.next_batch(edit self) -> List<Pass>? {
 
   // If the file is as it was written, no pass is missed and no damage is reported.
   claim every stored: RunFile {
-    if (old self).follows(stored) and io.holds(@file.name, stored.contents) {
-      @follows(stored) and not fails Damaged
-    }
+    if (old self).follows(stored) and stored.is_on_disk() { @follows(stored) and not fails Damaged }
   }
 
   while @index.next_block(@window, @position) is some(at) {
     invariant @given == old @given and @position >= old @position
     invariant every stored: RunFile {
-      if (old self).follows(stored) and io.holds(@file.name, stored.contents) { @follows(stored) }
+      if (old self).follows(stored) and stored.is_on_disk() { @follows(stored) }
     }
 
     prove every stored: RunFile {
@@ -213,9 +200,7 @@ pub fn Reader.next_batch(edit self) -> List<Pass>? {
     var batch = @read_block(at)
     batch.retain(pass => @window.has(pass.key))
     prove every stored: RunFile {
-      if @follows(stored) and io.holds(@file.name, stored.contents) {
-        batch == within(@window, stored.blocks[at])
-      }
+      if @follows(stored) and stored.is_on_disk() { batch == within(@window, stored.blocks[at]) }
     }
 
     @position = at + 1
@@ -252,7 +237,7 @@ proof fn skipping_misses_nothing(stored: RunFile, window: Window, from: Int, to:
 
 fn Reader.read_block(self, at: Size) -> List<Pass> {
   claim every stored: RunFile {
-    if @follows(stored) and io.holds(@file.name, stored.contents) {
+    if @follows(stored) and stored.is_on_disk() {
       not fails Damaged and (fails or result == stored.blocks[at])
     }
   }

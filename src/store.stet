@@ -9,9 +9,9 @@ import io
 import ./manifest as manifests { Manifest, keeps_sealed_shifts }
 import ./merging
 import ./passes { Pass, into_set }
-import ./runs { Damaged, Reader, Run }
+import ./runs { Damaged, Run }
 import ./totals { Totals }
-import ./zorder { Rectangle }
+import ./zorder { Rectangle, whole_grid }
 
 pub type FolderError = not_a_store(Text) | not_empty(Text)
 
@@ -112,9 +112,7 @@ pub fn query(folder: Path, rectangle: Rectangle, includes_open: Bool) -> Survey 
   var manifest = load(folder)
   loop {
     wanted = if includes_open { manifest.all_runs() } else { copy manifest.sealed_runs }
-    var readers = wanted.map(
-      run => runs.open(folder, run, rectangle.window())
-    ) catch Damaged(damage) {
+    var merger = merging.open(folder, wanted, rectangle.window()) catch Damaged(damage) {
       // A change may have replaced the run since the manifest was read.
       newer = load(folder)
       if newer == manifest { fail damage }
@@ -123,12 +121,15 @@ pub fn query(folder: Path, rectangle: Rectangle, includes_open: Bool) -> Survey 
     }
 
     var totals = Totals.new()
-    merging.merge(edit readers, batch => for pass in batch { totals.add(pass) })
+    while merger.next_batch() is some(batch) {
+      for pass in batch { totals.add(pass) }
+    }
+
     return Survey {
       totals,
       shifts_left_out: if includes_open { 0 } else { manifest.open_runs().size },
-      blocks_read: readers.sum(reader => reader.blocks_read),
-      block_count: readers.sum(reader => reader.block_count()),
+      blocks_read: merger.blocks_read(),
+      block_count: merger.block_count(),
     }
   }
 }
@@ -179,8 +180,8 @@ fn write_merged(
   id = manifest.next_run_id
   if manifest.lists(id) { panic("a new run would overwrite a listed one") }
 
-  var readers: List<Reader> = inputs.map(run => runs.open(folder, run))
-  runs.write(folder, id, add => merging.merge(edit readers, replace(edit extra, []), add))
+  var merger = merging.open(folder, inputs, whole_grid, extra)
+  runs.write(folder, id, add => while merger.next_batch() is some(batch) { add(batch) })
 }
 
 fn remove_unlisted(folder: Path, manifest: Manifest) {
