@@ -80,6 +80,12 @@ pub fn Shift.pass_count(self) -> Size {
 }
 
 pub fn Manifest.open_runs(self) -> List<Run> {
+  claim every run: Run {
+    result.has(run) == @shifts.any((_, shift) => shift.state == :open(run))
+  }
+
+  claim result.size == @shifts.count((_, shift) => shift.state is :open(_))
+
   @shifts.filter_map((_, shift) => if shift.state is :open(run) { run } else { none })
 }
 

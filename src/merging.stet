@@ -47,6 +47,11 @@ pub proof fn gives_its_inputs(merger: Merger, stored: [RunFile]) {
   }
 }
 
+// Whatever the files hold, nothing comes from outside the window.
+pub proof fn stays_in_its_window(merger: Merger) {
+  claim every pass in merger.given { merger.window.has(pass.key) or merger.extra.has(pass) }
+}
+
 // Merges those passes of the runs that lie in the window with all of the set `extra`.
 pub fn open(folder: Path, inputs: [Run], window: Window, take extra: List<Pass> = []) -> Merger {
   claim if succeeds {

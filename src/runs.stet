@@ -176,6 +176,13 @@ pub fn Reader.next_batch(edit self) -> List<Pass>? {
     }
   }
 
+  // It reads only blocks that span a key of the window.
+  claim before Reader.read_block(reader, at) {
+    at < reader.index.blocks.size and any key: u64 {
+      reader.index.blocks[at].spans(key) and reader.window.has(key)
+    }
+  }
+
   // If the file is as it was written, no pass is missed and no damage is reported.
   claim every stored: RunFile {
     if (old self).follows(stored) and stored.is_on_disk() { @follows(stored) and not fails Damaged }

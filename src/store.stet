@@ -6,12 +6,13 @@
 import file_changes
 import file_trees
 import io
+import ./layout { RunFile, are_on_disk, belong_to, have }
 import ./manifest as manifests { Manifest, keeps_sealed_shifts }
-import ./merging
+import ./merging { Merger }
 import ./passes { Pass, into_set }
 import ./runs { Damaged, Run }
 import ./totals { Totals }
-import ./zorder { Rectangle, whole_grid }
+import ./zorder { Rectangle, cell_at, whole_grid }
 
 pub type FolderError = not_a_store(Text) | not_empty(Text)
 
@@ -104,13 +105,43 @@ fn merge_from(folder: Path, edit manifest: Manifest, from: Size) {
   manifest.replace_sealed_runs(from, merged)
 }
 
-pub data Survey { totals: Totals, shifts_left_out: Size, blocks_read: Size, block_count: Size }
+pub type Survey {
+  pub readonly rectangle: Rectangle,
+  pub readonly totals: Totals,
+  pub readonly shifts_left_out: Size,
+  pub readonly blocks_read: Size,
+  pub readonly block_count: Size,
+}
+  claim every total in @totals.cells { @rectangle.has(cell_at(total.key)) }
+
+// Whether it has counted just those passes of these files that lie in its rectangle. `Totals` has
+// the rule that each counts once, and for its own cell.
+pub spec fn Survey.counts(self, stored: [RunFile]) -> Bool {
+  every pass: Pass {
+    @totals.counted.has(pass) == (@rectangle.has(cell_at(pass.key)) and have(stored, pass))
+  }
+}
 
 // Counts the passes of each cell in a rectangle, as the store stood at one moment. It takes no
 // lock, so it neither waits for a change nor holds one up.
 pub fn query(folder: Path, rectangle: Rectangle, includes_open: Bool) -> Survey {
+  claim never uses files except [files.read]
+  claim before load(from) { from == folder }
+  claim before runs.open(_, _, window) { window == rectangle.window() }
+  claim if succeeds { result.rectangle == rectangle }
+  claim if succeeds {
+    last load returned manifest
+      and result.shifts_left_out == (if includes_open { 0 } else { manifest.open_runs().size })
+      and every stored: List<RunFile> {
+        wanted = manifest.sealed_runs + if includes_open { manifest.open_runs() } else { [] }
+        if belong_to(stored, folder, wanted) and are_on_disk(stored) { result.counts(stored) }
+      }
+  }
+
   var manifest = load(folder)
   loop {
+    invariant last load returned latest and identical(latest, manifest)
+
     wanted = if includes_open { manifest.all_runs() } else { copy manifest.sealed_runs }
     var merger = merging.open(folder, wanted, rectangle.window()) catch Damaged(damage) {
       // A change may have replaced the run since the manifest was read.
@@ -120,17 +151,54 @@ pub fn query(folder: Path, rectangle: Rectangle, includes_open: Bool) -> Survey 
       continue
     }
 
-    var totals = Totals.new()
-    while merger.next_batch() is some(batch) {
-      for pass in batch { totals.add(pass) }
+    return survey(edit merger, rectangle, if includes_open { 0 } else { manifest.open_runs().size })
+  }
+}
+
+fn survey(edit merger: Merger, rectangle: Rectangle, shifts_left_out: Size) -> Survey {
+  proved require merger.given.is_empty() and merger.extra.is_empty()
+  proved require merger.window == rectangle.window()
+  claim if succeeds {
+    result.rectangle == rectangle and result.shifts_left_out == shifts_left_out
+  }
+
+  claim every stored: List<RunFile> {
+    if succeeds and (old merger).follows(stored) and are_on_disk(stored) { result.counts(stored) }
+  }
+
+  var totals = Totals.new()
+  while merger.next_batch() is some(batch) {
+    invariant totals.counted == merger.given
+    invariant merger.window == old merger.window and merger.extra.is_empty()
+    invariant every stored: List<RunFile> {
+      if (old merger).follows(stored) and are_on_disk(stored) { merger.follows(stored) }
     }
 
-    return Survey {
-      totals,
-      shifts_left_out: if includes_open { 0 } else { manifest.open_runs().size },
-      blocks_read: merger.blocks_read(),
-      block_count: merger.block_count(),
+    totals.add_all(batch)
+  }
+
+  proof merging.stays_in_its_window(merger)
+  prove every key: u64 { merger.window.has(key) == rectangle.has(cell_at(key)) } by {
+    zorder.keys_match_cells(cell_at(key), key)
+    zorder.window_matches_rectangle(rectangle, cell_at(key))
+  }
+
+  prove every stored: List<RunFile> {
+    if merger.follows(stored) {
+      every pass: Pass {
+        merger.given.has(pass) == (merger.window.has(pass.key) and have(stored, pass))
+      }
     }
+  } by {
+    merging.gives_its_inputs(merger, stored)
+  }
+
+  Survey {
+    rectangle,
+    totals,
+    shifts_left_out,
+    blocks_read: merger.blocks_read(),
+    block_count: merger.block_count(),
   }
 }
 

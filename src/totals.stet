@@ -1,10 +1,20 @@
 // Counts the passes of each cell.
-import ./passes { Pass }
+import ./passes { Pass, is_set }
 
 pub data Total { key: u64, count: Size }
 
 // Has an entry for each cell that has a pass, in Z-order.
-pub type Totals { pub readonly cells: List<Total> = [], last: Pass? = none }
+pub type Totals {
+  pub readonly cells: List<Total> = [],
+  last: Pass? = none,
+  pub readonly counted: ProofOnly<List<Pass>> = proof_only([]),
+}
+  // A cell's total is how many different passes of that cell were added.
+  claim is_set(@counted) and @last == @counted.last()
+  claim every key: u64 { @count_at(key) == @counted.count(pass => pass.key == key) }
+  claim every total in @cells {
+    any pass in @counted { pass.key == total.key }
+  }
   claim if @last is some(pass) {
     @cells.last() is some(total) and total.key == pass.key
   } else {
@@ -20,6 +30,7 @@ pub spec fn Totals.count_at(self, key: u64) -> Int {
 
 // Passes have to ascend, so none can be added twice.
 pub fn Totals.add(edit self, pass: Pass) {
+  claim @counted == old @counted + [pass]
   claim every key: u64 {
     @count_at(key) == (old self).count_at(key) + Int(key == pass.key)
   }
@@ -33,4 +44,11 @@ pub fn Totals.add(edit self, pass: Pass) {
   }
 
   @last = pass
+  @counted = proof_only(@counted + [pass])
+}
+
+pub fn Totals.add_all(edit self, passes: [Pass]) {
+  claim @counted == old @counted + passes
+
+  for pass in passes { @add(pass) }
 }
