@@ -7,6 +7,8 @@ pub spec fn encoding(passes: [Pass]) -> [u8] { encoding_after(0, passes) }
 
 // The bytes for these passes, when they follow one that has this key.
 spec fn encoding_after(key: u64, passes: [Pass]) -> [u8] {
+  claim result.size >= passes.size
+
   pass = passes.first() else return []
   leb128.encoding(max(pass.key - key, 0)) + (
     leb128.encoding(pass.shift)

@@ -1,4 +1,5 @@
-// Says what it means for a run's file to hold some passes. It's only for proofs.
+// Says what it means for a run's file to hold some passes. It's only for proofs: the writer is
+// proved to make such a file, and the reader to give back its passes.
 import bytes
 import crc
 import io

@@ -7,6 +7,7 @@ import ./report
 import ./roller_log
 import ./runs
 import ./store
+import ./writing
 import ./zorder { Cell, Rectangle }
 
 // These are the only ways that files change, so no command can get around the rules below, or the
@@ -16,7 +17,7 @@ claim never uses files except [
   io.make_folders,
   io.lock,
   store.save,
-  runs.write,
+  writing.write,
   runs.remove,
   file_changes.remove_temps,
 ]

@@ -1,4 +1,5 @@
 import system { FakeDisk }
+import ./helpers { write_run }
 import ./passes { into_set }
 import ./zorder { whole_grid }
 
@@ -18,7 +19,7 @@ test "a merge gives each pass once, in order, wherever the blocks end" (
 ) {
   var inputs = List<Run>(), everything = copy extra
   for id, (pairs, block_size) in files {
-    inputs.push(runs.write(".", id, block_size, add => add(set_of(pairs))))
+    inputs.push(write_run(id, block_size, set_of(pairs)))
     everything.extend(pairs)
   }
 

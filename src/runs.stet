@@ -5,12 +5,10 @@ import bytes
 import crc
 import io
 import ./blocks
-import ./index { Block, Index }
+import ./index { Index }
 import ./layout { RunFile, has_block }
 import ./passes { Pass, is_set }
 import ./zorder { Window, whole_grid }
-
-const usual_block_size = 1024
 
 pub data Run {
   id: Size,
@@ -39,72 +37,6 @@ pub fn id_of(name: Str) -> Size? {
 }
 
 pub fn remove(folder: Path, id: Size) { io.remove(path_of(folder, id)) }
-
-// Writes the passes that `fill` adds, which have to ascend. The file is durable when this returns.
-// `block_size` counts passes.
-pub fn write<E>(
-  folder: Path,
-  id: Size,
-  block_size: Size = usual_block_size,
-  fill: fn(fn([Pass]) fails io.Error) fails E | io.Error,
-) -> Run {
-  require block_size > 0
-
-  var writer = Writer {}, index = List<u8>()
-  io.save_with(path_of(folder, id), output => {
-    fill(
-      batch => for pass in batch {
-        writer.add(pass)
-        if writer.pending.size == block_size { output(writer.finish_block()) }
-      }
-    )
-
-    if not writer.pending.is_empty() { output(writer.finish_block()) }
-    index = bytes.encode(Index { blocks: writer.blocks })
-    output(index)
-  })
-
-  Run {
-    id,
-    pass_count: writer.pass_count,
-    index_offset: writer.offset,
-    index_size: index.size,
-    index_checksum: crc.crc32c(0, index),
-  }
-}
-
-type Writer {
-  pending: List<Pass> = [],
-  last: Pass? = none,
-  pass_count: Size = 0,
-  blocks: List<Block> = [],
-  offset: Size = 0,
-}
-
-fn Writer.add(edit self, pass: Pass) {
-  if @last is some(last) and pass <= last { panic("a run's passes have to ascend") }
-  @pending.push(pass)
-  @last = pass
-  @pass_count += 1
-}
-
-// Adds the pending passes to the index as a block, and returns its bytes.
-fn Writer.finish_block(edit self) -> List<u8> {
-  require @pending.size > 0
-
-  encoded = blocks.encode(@pending)
-  @blocks.push(Block {
-    first_key: @pending[0].key,
-    last_key: @pending[@pending.size - 1].key,
-    offset: @offset,
-    size: u32(encoded.size),
-    checksum: crc.crc32c(0, encoded),
-  })
-
-  @offset += encoded.size
-  @pending.clear()
-  encoded
-}
 
 // Reads those passes of a run that lie in a window. It goes on working if the file is removed.
 pub type Reader {

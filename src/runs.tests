@@ -1,4 +1,5 @@
 import system { FakeDisk }
+import ./helpers { write_run }
 import ./passes { into_set }
 import ./zorder { Cell, Rectangle, cell_at }
 
@@ -27,7 +28,7 @@ fn square(side: Size) -> List<Pass> {
 
 test "a run reads back as it was written" (any_passes: List<Pass>, block_size: BlockSize) {
   set = into_set(any_passes)
-  run = write(".", 1, block_size, add => add(set))
+  run = write_run(1, block_size, set)
   expect run.pass_count == set.size
   expect read_whole(run) == set
 }
@@ -40,19 +41,19 @@ test "a window gives exactly the passes in its rectangle" (
   set = into_set(spots.map(((x, y, number)) => Pass { key: Cell { x, y }.key(), shift: 0, number }))
   (x1, y1, x2, y2) = corners
   rectangle = Rectangle.between(Cell { x: x1, y: y1 }, Cell { x: x2, y: y2 })
-  var reader = open(".", write(".", 1, block_size, add => add(set)), rectangle.window())
+  var reader = open(".", write_run(1, block_size, set), rectangle.window())
   expect read_all(edit reader) == set.filter(pass => rectangle.has(cell_at(pass.key)))
 }
 
 test "four cells in the middle take four blocks, though half the keys lie between them" {
   middle = Rectangle.between(Cell { x: 31, y: 31 }, Cell { x: 32, y: 32 })
-  var reader = open(".", write(".", 1, 16, add => add(square(64))), middle.window())
+  var reader = open(".", write_run(1, 16, square(64)), middle.window())
   expect read_all(edit reader).size == 4
   expect reader.blocks_read == 4 and reader.block_count() == 256
 }
 
 test "a change to any byte is noticed, and so is a file that's cut short" {
-  run = write(".", 1, 4, add => add(square(3)))
+  run = write_run(1, 4, square(3))
   intact = io.read("000001.run")
   for at in 0..intact.size {
     var changed = copy intact
@@ -65,8 +66,8 @@ test "a change to any byte is noticed, and so is a file that's cut short" {
 }
 
 test "another run's file is noticed" {
-  run = write(".", 1, add => add([Pass { key: 5, shift: 0, number: 1 }]))
-  _ = write(".", 1, add => add([Pass { key: 5, shift: 0, number: 2 }]))
+  run = write_run(1, 1024, [Pass { key: 5, shift: 0, number: 1 }])
+  _ = write_run(1, 1024, [Pass { key: 5, shift: 0, number: 2 }])
   expect read_whole(run) fails Damaged { .. }
 }
 

@@ -12,6 +12,7 @@ import ./merging { Merger }
 import ./passes { Pass, into_set }
 import ./runs { Damaged, Run }
 import ./totals { Totals }
+import ./writing
 import ./zorder { Rectangle, cell_at, whole_grid }
 
 pub type FolderError = not_a_store(Text) | not_empty(Text)
@@ -249,7 +250,7 @@ fn write_merged(
   if manifest.lists(id) { panic("a new run would overwrite a listed one") }
 
   var merger = merging.open(folder, inputs, whole_grid, extra)
-  runs.write(folder, id, add => while merger.next_batch() is some(batch) { add(batch) })
+  writing.write(folder, id, edit merger).run
 }
 
 fn remove_unlisted(folder: Path, manifest: Manifest) {
