@@ -24,6 +24,11 @@ claim never uses files except [
 
 claim never uses store.save except [store.create, store.change]
 
+// No command takes from the sealed passes, or adds to them except by sealing a shift.
+claim before store.save(_, now) inside store.change, store.create {
+  not store.load called or (last store.load returned was and store.keeps_sealed_passes(was, now))
+}
+
 // A run is removed only once a manifest that doesn't list it is durable.
 claim before runs.remove(_, id) { last store.save(_, saved) returned _ and not saved.lists(id) }
 

@@ -190,7 +190,7 @@ pub fn keeps_sealed_shifts(was: Manifest, now: Manifest) -> Bool {
   every name, shift in was.shifts { shift.state is :open(_) or now.shifts.get(name) == shift }
 }
 
-spec fn keeps_other_shifts(was: Manifest, now: Manifest, name: Str) -> Bool {
+pub spec fn keeps_other_shifts(was: Manifest, now: Manifest, name: Str) -> Bool {
   every other: Text {
     other == name or now.shifts.get(other) == was.shifts.get(other)
   }

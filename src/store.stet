@@ -7,12 +7,12 @@ import file_changes
 import file_trees
 import io
 import ./layout { RunFile, are_on_disk, belong_to, have }
-import ./manifest as manifests { Manifest, keeps_sealed_shifts }
+import ./manifest as manifests { Manifest, Shift, keeps_other_shifts, keeps_sealed_shifts }
 import ./merging { Merger }
 import ./passes { Pass, into_set }
 import ./runs { Damaged, Run }
 import ./totals { Totals }
-import ./writing
+import ./writing { Written }
 import ./zorder { Rectangle, cell_at, whole_grid }
 
 pub type FolderError = not_a_store(Text) | not_empty(Text)
@@ -28,6 +28,11 @@ FolderError is Shown {
 
 // Makes an empty store. One that's there already keeps its passes.
 pub fn create(folder: Path) {
+  claim before save(_, now) {
+    (last load returned was and identical(now, was))
+      or (last io.exists returned false and now.shifts.is_empty() and now.sealed_runs.is_empty())
+  }
+
   io.make_folders(folder)
   _lock = io.lock("{folder}/")
   if io.exists("{folder}/manifest") { return save(folder, load(folder)) }
@@ -44,13 +49,33 @@ pub data Recorded { new_count: Size, shift_count: Size }
 
 // Adds all of these passes to an open or new shift, or else none of them.
 pub fn record(folder: Path, shift: Str, take log: List<Pass>) -> Recorded {
+  // What's merged is the shift's earlier run, and the log's passes under the shift's number.
+  claim before write_merged(into, _, inputs, extra) {
+    last load returned was
+      and into == folder
+      and inputs == (if was.open_run(shift) is some(run) { [run] } else { [] })
+      and every pass: Pass {
+        extra.has(pass) == (pass.shift == was.number_for(shift) and is_in_log(pass, old log))
+      }
+  }
+
+  // That becomes the whole shift, and nothing else changes.
+  claim if succeeds {
+    last load returned was
+      and last write_merged returned merged
+      and last save(_, now) returned _
+      and now.shifts.get(shift) == Shift { number: was.number_for(shift), state: :open(merged.run) }
+      and keeps_other_shifts(was, now, shift)
+      and now.sealed_runs == was.sealed_runs
+  }
+
   var set = into_set(log), recorded = Recorded { new_count: 0, shift_count: 0 }
   change(folder, (edit manifest) => {
     (number, earlier) = manifest.shift_to_record(shift)
     for edit pass in set { pass.shift = number }
 
     inputs: List<Run> = if earlier is some(run) { [run] } else { [] }
-    merged = write_merged(folder, manifest, inputs, replace(edit set, []))
+    merged = write_merged(folder, manifest, inputs, replace(edit set, [])).run
     manifest.record(shift, merged)
     recorded = Recorded {
       new_count: merged.pass_count - (earlier?.pass_count else 0),
@@ -61,9 +86,16 @@ pub fn record(folder: Path, shift: Str, take log: List<Pass>) -> Recorded {
   recorded
 }
 
+spec fn is_in_log(pass: Pass, log: [Pass]) -> Bool {
+  any line in log { line.key == pass.key and line.number == pass.number }
+}
+
 // Makes a shift final, and returns how many passes it has. It's durable when this returns.
 pub fn seal(folder: Path, shift: Str) -> Size {
   claim if succeeds { last save(_, saved) returned _ and saved.is_sealed(shift) }
+  claim before save(_, now) {
+    last load returned was and keeps_other_shifts(was, now, shift)
+  }
 
   var pass_count = 0
   change(folder, (edit manifest) => {
@@ -77,6 +109,13 @@ pub fn seal(folder: Path, shift: Str) -> Size {
 
 // Forgets an open shift and its passes.
 pub fn discard(folder: Path, shift: Str) {
+  claim if succeeds {
+    last load returned was
+      and last save(_, now) returned _
+      and not now.shifts.has(shift)
+      and keeps_other_shifts(was, now, shift)
+  }
+
   change(folder, (edit manifest) => manifest.discard(shift))
 }
 
@@ -100,9 +139,11 @@ pub fn merge_newest(folder: Path) {
 }
 
 fn merge_from(folder: Path, edit manifest: Manifest, from: Size) {
+  claim identical(manifest.shifts, old manifest.shifts)
+
   inputs = manifest.sealed_runs[from..]
   if inputs.size < 2 { return }
-  merged = write_merged(folder, manifest, inputs)
+  merged = write_merged(folder, manifest, inputs).run
   manifest.replace_sealed_runs(from, merged)
 }
 
@@ -212,6 +253,33 @@ pub fn load(folder: Path) -> Manifest {
   manifests.decode(saved) else fail Damaged { file: "{path}" }
 }
 
+// Whether the sealed passes have changed in one of the only two ways that they may.
+pub spec fn keeps_sealed_passes(was: Manifest, now: Manifest) -> Bool {
+  only_seals(was, now) or only_merges(was, now)
+}
+
+// The sealed runs have gained the run of a shift that's sealed now, or else nothing has been
+// sealed.
+spec fn only_seals(was: Manifest, now: Manifest) -> Bool {
+  (now.sealed_runs == was.sealed_runs
+      and every name: Text { now.is_sealed(name) == was.is_sealed(name) })
+    or any name: Text {
+      was.open_run(name) is some(run)
+        and now.is_sealed(name)
+        and now.sealed_runs == was.sealed_runs + [run]
+        and keeps_other_shifts(was, now, name)
+    }
+}
+
+// The newest sealed runs have given way to the run that was merged from just those.
+spec fn only_merges(was: Manifest, now: Manifest) -> Bool {
+  last write_merged(_, _, inputs, extra) returned merged
+    and extra.is_empty()
+    and now.sealed_runs.last() == merged.run
+    and now.sealed_runs[..now.sealed_runs.size - 1] + inputs == was.sealed_runs
+    and identical(now.shifts, was.shifts)
+}
+
 // Every change to a store goes through here, one at a time. It saves even a manifest that hasn't
 // changed, since whoever wrote that one may have been killed before it was durable.
 fn change<E>(folder: Path, update: fn(edit Manifest) fails E) {
@@ -245,12 +313,36 @@ fn write_merged(
   manifest: Manifest,
   inputs: [Run],
   take extra: List<Pass> = [],
-) -> Run {
+) -> Written {
+  claim if succeeds {
+    result.run.id == manifest.next_run_id and result.file.belongs_to(folder, result.run)
+  }
+
+  // The new file has the very passes of the inputs and `extra`: none is lost, added or moved.
+  claim every stored: List<RunFile> {
+    if succeeds and belong_to(stored, folder, inputs) and are_on_disk(stored) {
+      every pass: Pass {
+        result.file.passes().has(pass) == ((old extra).has(pass) or have(stored, pass))
+      }
+    }
+  }
+
   id = manifest.next_run_id
   if manifest.lists(id) { panic("a new run would overwrite a listed one") }
 
   var merger = merging.open(folder, inputs, whole_grid, extra)
-  writing.write(folder, id, edit merger).run
+  written = writing.write(folder, id, edit merger)
+  prove every stored: List<RunFile> {
+    if merger.follows(stored) {
+      every pass: Pass {
+        merger.given.has(pass) == (merger.extra.has(pass) or have(stored, pass))
+      }
+    }
+  } by {
+    merging.gives_its_inputs(merger, stored)
+  }
+
+  written
 }
 
 fn remove_unlisted(folder: Path, manifest: Manifest) {
