@@ -24,13 +24,36 @@ claim never uses files except [
 
 claim never uses store.save except [store.create, store.change]
 
-// No command takes from the sealed passes, or adds to them except by sealing a shift.
+// No command takes from the sealed passes, or adds to them except by sealing a shift. Here and
+// below, only a new store's empty manifest is saved with none loaded before it.
 claim before store.save(_, now) inside store.change, store.create {
   not store.load called or (last store.load returned was and store.keeps_sealed_passes(was, now))
 }
 
+// A manifest lists a run only once its file is durable.
+claim before store.save(folder, now) {
+  not store.load called
+    or (last store.load(folder) returned was and store.lists_only_durable_runs(folder, was, now))
+}
+
+// No file is written under an id that a manifest has ever listed, or twice in one change. No shift
+// gets a number that another has ever had.
+claim before writing.write(_, id) inside store.change {
+  last store.load returned was
+    and id >= was.next_run_id
+    and not writing.write called
+    and not store.save called
+}
+
+claim before store.save(_, now) inside store.change, store.create {
+  not store.load called
+    or (last store.load returned was and manifest.never_reuses_numbers(was, now))
+}
+
 // A run is removed only once a manifest that doesn't list it is durable.
-claim before runs.remove(_, id) { last store.save(_, saved) returned _ and not saved.lists(id) }
+claim before runs.remove(folder, id) {
+  last store.save(into, saved) returned _ and into == folder and not saved.lists(id)
+}
 
 // Keeps road roller passes in the folder STORE, and reports how well the ground is compacted.
 data Options { store: cli.File, command: Command }
@@ -72,7 +95,7 @@ fn record(folder: Path, shift: Str, log: Path?) {
 }
 
 fn seal(folder: Path, shift: Str) {
-  claim before Console.print(_) { store.seal returned _ }
+  claim before Console.print(_) { store.seal(folder, shift) returned _ }
 
   pass_count = store.seal(folder, shift)
   Console.print("{shift}: sealed with {pass_count.with_noun("pass", "passes")}")

@@ -91,7 +91,15 @@ pub fn Manifest.open_runs(self) -> List<Run> {
 
 pub fn Manifest.all_runs(self) -> List<Run> { @sealed_runs + @open_runs() }
 
+pub spec fn Manifest.has_run(self, run: Run) -> Bool {
+  @sealed_runs.has(run) or any name: Text { @open_run(name) == run }
+}
+
 pub fn Manifest.lists(self, id: Size) -> Bool {
+  claim every run: Run {
+    if @has_run(run) and run.id == id { result }
+  }
+
   @sealed_runs.any(run => run.id == id)
     or @shifts.any((_, shift) => shift.state is :open(run) and run.id == id)
 }
@@ -196,6 +204,22 @@ pub spec fn keeps_other_shifts(was: Manifest, now: Manifest, name: Str) -> Bool 
   }
 }
 
+// Whether `now` lists only runs that `was` did, and perhaps `added`.
+pub spec fn adds_no_run_but(added: Run?, was: Manifest, now: Manifest) -> Bool {
+  every run: Run {
+    if now.has_run(run) { was.has_run(run) or run == added }
+  }
+}
+
+// Whether each shift has kept its number or got a new one, and no number or id has come free again.
+pub spec fn never_reuses_numbers(was: Manifest, now: Manifest) -> Bool {
+  now.next_run_id >= was.next_run_id
+    and now.next_shift_number >= was.next_shift_number
+    and every name: Text {
+      if now.shifts.has(name) { now.number_for(name) == was.number_for(name) }
+    }
+}
+
 // Whether the sealed runs hold as many passes as were sealed. A merge that lost a pass or doubled
 // one would upset this.
 pub fn Manifest.is_balanced(self) -> Bool {
@@ -210,8 +234,13 @@ pub fn Manifest.encode(self) -> List<u8> {
 }
 
 pub fn decode(saved: [u8]) -> Manifest? {
+  claim if result is not none { saved.le32(0) == crc.crc32c(0, saved[4..]) }
+
   checksum = try saved.le32(0)
   body = saved[4..]
   if crc.crc32c(0, body) != checksum { return none }
   bytes.try_decode<Manifest>(body)
 }
+
+// A manifest reads back as it was saved.
+pub proof fn reads_back(manifest: Manifest) { claim decode(manifest.encode()) == manifest }

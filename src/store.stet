@@ -7,7 +7,9 @@ import file_changes
 import file_trees
 import io
 import ./layout { RunFile, are_on_disk, belong_to, have }
-import ./manifest as manifests { Manifest, Shift, keeps_other_shifts, keeps_sealed_shifts }
+import ./manifest as manifests {
+  Manifest, Shift, adds_no_run_but, keeps_other_shifts, keeps_sealed_shifts,
+}
 import ./merging { Merger }
 import ./passes { Pass, into_set }
 import ./runs { Damaged, Run }
@@ -35,7 +37,7 @@ pub fn create(folder: Path) {
 
   io.make_folders(folder)
   _lock = io.lock("{folder}/")
-  if io.exists("{folder}/manifest") { return save(folder, load(folder)) }
+  if io.exists(manifest_path(folder)) { return save(folder, load(folder)) }
 
   // If these were runs that had lost their manifest, a new one would have them all removed.
   if not io.list_names(folder).all(name => file_trees.is_unfinished(name)) {
@@ -92,7 +94,10 @@ spec fn is_in_log(pass: Pass, log: [Pass]) -> Bool {
 
 // Makes a shift final, and returns how many passes it has. It's durable when this returns.
 pub fn seal(folder: Path, shift: Str) -> Size {
-  claim if succeeds { last save(_, saved) returned _ and saved.is_sealed(shift) }
+  claim if succeeds {
+    last save(into, saved) returned _ and into == folder and saved.is_sealed(shift)
+  }
+
   claim before save(_, now) {
     last load returned was and keeps_other_shifts(was, now, shift)
   }
@@ -139,8 +144,6 @@ pub fn merge_newest(folder: Path) {
 }
 
 fn merge_from(folder: Path, edit manifest: Manifest, from: Size) {
-  claim identical(manifest.shifts, old manifest.shifts)
-
   inputs = manifest.sealed_runs[from..]
   if inputs.size < 2 { return }
   merged = write_merged(folder, manifest, inputs).run
@@ -245,7 +248,13 @@ fn survey(edit merger: Merger, rectangle: Rectangle, shifts_left_out: Size) -> S
 }
 
 pub fn load(folder: Path) -> Manifest {
-  path: Path = "{folder}/manifest"
+  claim if succeeds {
+    any io.read(from, _) returned saved {
+      from == manifest_path(folder) and manifests.decode(saved) == result
+    }
+  }
+
+  path = manifest_path(folder)
   saved = io.read(path) catch io.Error { reason: :missing, .. } {
     fail FolderError.not_a_store("{folder}")
   }
@@ -280,6 +289,14 @@ spec fn only_merges(was: Manifest, now: Manifest) -> Bool {
     and identical(now.shifts, was.shifts)
 }
 
+// Whether each run that `now` lists was listed already, or has been written in full to this folder.
+pub spec fn lists_only_durable_runs(folder: Path, was: Manifest, now: Manifest) -> Bool {
+  adds_no_run_but(none, was, now)
+    or (last write_merged(into) returned written
+      and into == folder
+      and adds_no_run_but(written.run, was, now))
+}
+
 // Every change to a store goes through here, one at a time. It saves even a manifest that hasn't
 // changed, since whoever wrote that one may have been killed before it was durable.
 fn change<E>(folder: Path, update: fn(edit Manifest) fails E) {
@@ -305,7 +322,18 @@ fn change<E>(folder: Path, update: fn(edit Manifest) fails E) {
   remove_unlisted(folder, now) catch e { Log.line("roller: old files were left for later: {e}") }
 }
 
-fn save(folder: Path, manifest: Manifest) { io.save("{folder}/manifest", manifest.encode()) }
+fn save(folder: Path, manifest: Manifest) {
+  claim before io.save(path, contents, durable) {
+    path == manifest_path(folder) and contents == manifest.encode() and durable
+  }
+
+  claim if succeeds { io.save returned _ }
+  claim never uses files except [io.save]
+
+  io.save(manifest_path(folder), manifest.encode())
+}
+
+fn manifest_path(folder: Path) -> Path { "{folder}/manifest" }
 
 // Writes the manifest's next run, in place of any file that a killed change left under that id.
 fn write_merged(
@@ -314,6 +342,11 @@ fn write_merged(
   inputs: [Run],
   take extra: List<Pass> = [],
 ) -> Written {
+  // The file is durable when this returns.
+  claim if succeeds {
+    last writing.write(into) returned written and into == folder and written.run == result.run
+  }
+
   claim if succeeds {
     result.run.id == manifest.next_run_id and result.file.belongs_to(folder, result.run)
   }
