@@ -112,7 +112,7 @@ fn merge(folder: Path) {
 
 fn query(folder: Path, rectangle: Rectangle, options: Query) {
   survey = store.query(folder, rectangle, options.include_open)
-  report.write(survey, rectangle, options.need, options.show, line => Console.print(line))
+  report.print(survey, options.need, options.show)
   if options.stats {
     Log.line("read {survey.blocks_read} of {survey.block_count} blocks")
   }

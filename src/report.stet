@@ -1,7 +1,10 @@
-// Turns a rectangle's totals into a report on which cells need more rolling.
+// Prints a report on which cells of a survey need more rolling.
+part proofs/report
+
+import io
+import ./plan as plans { Plan }
 import ./store { Survey }
-import ./totals { Total }
-import ./zorder { Cell, Rectangle, cell_at }
+import ./zorder { Cell, Rectangle }
 
 pub type Need = Int where it >= 1
 
@@ -19,79 +22,76 @@ fn shortfall(total: Size, need: Need) -> Int {
   if total >= need { 0 } else { need - total }
 }
 
-// Passes the report to `print` a line at a time.
-pub fn write<E>(
-  survey: Survey,
-  rectangle: Rectangle,
-  need: Need,
-  view: View,
-  print: fn(Str) fails E,
-) {
+pub fn print(survey: Survey, need: Need, view: View) {
   match view {
-    :cells | :short => for_each_cell(survey.totals.cells, rectangle, (cell, total) => {
-      missing = shortfall(total, need)
-      if missing > 0 {
-        print("{cell.x} {cell.y} {total} needs {missing}")
-      } else if view is :cells {
-        print("{cell.x} {cell.y} {total} ok")
-      }
-    })
-    :map => draw_map(survey.totals.cells, rectangle, need, print)
+    :cells | :short => list_cells(survey, need, view)
+    :map => draw_map(survey, need)
     :summary => {}
   }
 
-  print(summary(survey, rectangle, need))
+  Console.print(summary(survey, need))
+}
+
+fn list_cells(survey: Survey, need: Need, view: View) {
+  claim io.printed() == listing(survey, need, view, survey.rectangle.low.y)
+
+  Rectangle { low, high } = survey.rectangle
+  var plan = Plan.new(survey)
+  for y in reverse Int(low.y)..Int(high.y) + 1 {
+    invariant identical(plan.survey, survey) and plan.is_at(low.x, y - 1)
+    invariant io.printed() == listing(survey, need, view, y)
+
+    for x in Int(low.x)..Int(high.x) + 1 {
+      invariant identical(plan.survey, survey) and plan.is_at(x, y)
+      invariant io.printed()
+        == listing(survey, need, view, y + 1) + row_listing(survey, need, view, y, x)
+
+      total = plan.take_total(Cell { x: i32(x), y: i32(y) })
+      missing = shortfall(total, need)
+      if missing > 0 {
+        Console.print("{x} {y} {total} needs {missing}")
+      } else if view is :cells {
+        Console.print("{x} {y} {total} ok")
+      }
+    }
+
+    proof plans.rows_follow_on(plan, y)
+  }
 }
 
 // Each row starts with its y. A cell is a dot if it's finished, or else the passes that it needs.
-fn draw_map<E>(totals: [Total], rectangle: Rectangle, need: Need, print: fn(Str) fails E) {
-  label_width = max("{rectangle.low.y}".size, "{rectangle.high.y}".size)
-  var row = ""
-  for_each_cell(totals, rectangle, (cell, total) => {
-    match shortfall(total, need) {
-      0 => row.push('.')
-      10.. => row.push('+')
-      missing => row.add_int(missing)
+fn draw_map(survey: Survey, need: Need) {
+  Rectangle { low, high } = survey.rectangle
+  label_width = max("{low.y}".size, "{high.y}".size)
+  var plan = Plan.new(survey)
+  for y in reverse Int(low.y)..Int(high.y) + 1 {
+    invariant identical(plan.survey, survey) and plan.is_at(low.x, y - 1)
+
+    var row = ""
+    for x in Int(low.x)..Int(high.x) + 1 {
+      invariant identical(plan.survey, survey) and plan.is_at(x, y)
+
+      match shortfall(plan.take_total(Cell { x: i32(x), y: i32(y) }), need) {
+        0 => row.push('.')
+        10.. => row.push('+')
+        missing => row.add_int(missing)
+      }
     }
 
-    if cell.x == rectangle.high.x {
-      label = "{cell.y}".pad_start(label_width)
-      print("{label} {row}")
-      row.clear()
-    }
-  })
+    proof plans.rows_follow_on(plan, y)
+    label = "{y}".pad_start(label_width)
+    Console.print("{label} {row}")
+  }
 }
 
-fn summary(survey: Survey, rectangle: Rectangle, need: Need) -> Text {
+fn summary(survey: Survey, need: Need) -> Text {
   // Counting the finished cells leaves those that no roller has reached among the short ones.
   finished = survey.totals.cells.count(total => shortfall(total.count, need) == 0)
-  area = rectangle.area()
+  area = survey.rectangle.area()
   var line = "{area - finished} of {area} cells short of {need.with_noun("pass", "passes")}"
   if survey.shifts_left_out > 0 {
     line.add(", not counting {survey.shifts_left_out.with_noun("open shift", "open shifts")}")
   }
 
   line
-}
-
-// Visits every cell as on a plan, from the top row down and from left to right. `totals` has the
-// rectangle's cells that have any passes.
-fn for_each_cell<E>(totals: [Total], rectangle: Rectangle, visit: fn(Cell, Size) fails E) {
-  // The sort is stable, and Z-order already has each row's cells from left to right.
-  var rolled = copy totals, next = 0
-  rolled.sort_by_int(total => -Int(cell_at(total.key).y))
-
-  for y in reverse Int(rectangle.low.y)..Int(rectangle.high.y) + 1 {
-    for x in Int(rectangle.low.x)..=Int(rectangle.high.x) {
-      cell = Cell { x: i32(x), y: i32(y) }
-      if rolled.get(next) is some(total) and total.key == cell.key() {
-        next += 1
-        visit(cell, total.count)
-      } else {
-        visit(cell, 0)
-      }
-    }
-  }
-
-  if next != rolled.size { panic("a total isn't for a cell of the rectangle") }
 }

@@ -23,6 +23,11 @@ pub proof fn keys_match_cells(cell: Cell, key: u64) {
   claim cell_at(key).key() == key
 }
 
+// Within a row, keys rise from left to right.
+pub proof fn rows_run_left_to_right(a: u64, b: u64) {
+  claim if a < b and cell_at(a).y == cell_at(b).y { cell_at(a).x < cell_at(b).x }
+}
+
 // Moves bit i to bit 2i.
 fn spread(n: u32) -> u64 {
   claim every i in 0..32 { ((result >> (2 * i)) & 3) == ((u64(n) >> i) & 1) }
