@@ -111,6 +111,15 @@ fn merge(folder: Path) {
 }
 
 fn query(folder: Path, rectangle: Rectangle, options: Query) {
+  // It prints the report on this query's survey, and nothing at all if the survey fails.
+  claim if succeeds {
+    last store.query(folder, rectangle, includes_open) returned survey
+      and includes_open == options.include_open
+      and io.printed() == report.text(survey, options.need, options.show)
+  } else {
+    Console.print never called
+  }
+
   survey = store.query(folder, rectangle, options.include_open)
   report.print(survey, options.need, options.show)
   if options.stats {

@@ -1,10 +1,11 @@
 // Prints a report on which cells of a survey need more rolling.
-part proofs/report
+part report_text, proofs/report
 
 import io
 import ./plan as plans { Plan }
 import ./store { Survey }
-import ./zorder { Cell, Rectangle }
+import ./totals { Total, count_in }
+import ./zorder { Cell, Rectangle, cell_at }
 
 pub type Need = Int where it >= 1
 
@@ -23,6 +24,8 @@ fn shortfall(total: Size, need: Need) -> Int {
 }
 
 pub fn print(survey: Survey, need: Need, view: View) {
+  claim io.printed() == text(survey, need, view)
+
   match view {
     :cells | :short => list_cells(survey, need, view)
     :map => draw_map(survey, need)
@@ -61,15 +64,19 @@ fn list_cells(survey: Survey, need: Need, view: View) {
 
 // Each row starts with its y. A cell is a dot if it's finished, or else the passes that it needs.
 fn draw_map(survey: Survey, need: Need) {
+  claim io.printed() == drawing(survey, need, survey.rectangle.low.y)
+
   Rectangle { low, high } = survey.rectangle
   label_width = max("{low.y}".size, "{high.y}".size)
   var plan = Plan.new(survey)
   for y in reverse Int(low.y)..Int(high.y) + 1 {
     invariant identical(plan.survey, survey) and plan.is_at(low.x, y - 1)
+    invariant io.printed() == drawing(survey, need, y)
 
     var row = ""
     for x in Int(low.x)..Int(high.x) + 1 {
       invariant identical(plan.survey, survey) and plan.is_at(x, y)
+      invariant row == row_marks(survey, need, y, x)
 
       match shortfall(plan.take_total(Cell { x: i32(x), y: i32(y) }), need) {
         0 => row.push('.')
@@ -85,13 +92,24 @@ fn draw_map(survey: Survey, need: Need) {
 }
 
 fn summary(survey: Survey, need: Need) -> Text {
-  // Counting the finished cells leaves those that no roller has reached among the short ones.
-  finished = survey.totals.cells.count(total => shortfall(total.count, need) == 0)
+  claim result == summary_line(survey, need)
+
   area = survey.rectangle.area()
-  var line = "{area - finished} of {area} cells short of {need.with_noun("pass", "passes")}"
+  var line =
+    "{count_short(survey, need)} of {area} cells short of {need.with_noun("pass", "passes")}"
   if survey.shifts_left_out > 0 {
     line.add(", not counting {survey.shifts_left_out.with_noun("open shift", "open shifts")}")
   }
 
   line
+}
+
+fn count_short(survey: Survey, need: Need) -> i128 {
+  claim result == short_count(survey, need)
+
+  // Counting the finished cells leaves those that no roller has reached among the short ones.
+  finished = survey.totals.cells.count(total => shortfall(total.count, need) == 0)
+  proof totals.cells_ascend(survey.totals)
+  proof each_entry_finishes_one_cell(survey.totals.cells, survey.rectangle, need)
+  survey.rectangle.area() - finished
 }

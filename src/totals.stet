@@ -24,8 +24,10 @@ pub type Totals {
 
 pub fn Totals.new() -> Totals { Totals {} }
 
-pub spec fn Totals.count_at(self, key: u64) -> Int {
-  @cells.sum(total => if total.key == key { total.count } else { 0 })
+pub spec fn Totals.count_at(self, key: u64) -> Int { count_in(@cells, key) }
+
+pub spec fn count_in(cells: [Total], key: u64) -> Int {
+  cells.sum(total => if total.key == key { total.count } else { 0 })
 }
 
 // Passes have to ascend, so none can be added twice.
@@ -81,12 +83,11 @@ proof fn keys_ascend(cells: [Total]) {
 proof fn one_entry_counts(cells: [Total], key: u64) {
   require cells.strictly_sorted((a, b) => a.key < b.key)
 
-  spec sum = cells.sum(total => if total.key == key { total.count } else { 0 })
   claim every total in cells {
-    if total.key == key { sum == total.count }
+    if total.key == key { count_in(cells, key) == total.count }
   }
 
-  claim sum == 0 or any total in cells { total.key == key }
+  claim count_in(cells, key) == 0 or any total in cells { total.key == key }
 
   if cells.size > 0 { one_entry_counts(cells[..cells.size - 1], key) }
 }
