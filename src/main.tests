@@ -4,6 +4,7 @@ import server/scenarios {
   CommandResult, check_all_or_nothing, check_concurrent, read_file, remove_file, run_command,
   write_file,
 }
+import ./model { Action, Corners, Model, log_text, sweep }
 
 // Commands that print all that the logs below can put in the store.
 const whole_state: List<Text> = [
@@ -317,8 +318,40 @@ test "a merge can run beside any other command" with scenarios {
   })
 }
 
-// The model below is written from the spec, and shares no code with the store. With so few shifts,
-// cells and numbers, steps often name the same ones.
+fn command_for(action: Action) -> CommandResult {
+  match action {
+    :record(shift, log) => run_command("s record {shift}", log_text(log))
+    :seal(shift) => run_command("s seal {shift}")
+    :discard(shift) => run_command("s discard {shift}")
+    :merge => run_command("s merge")
+    :power_cut => {
+      scenarios.power_loss()
+      CommandResult {}
+    }
+  }
+}
+
+// Takes an action in both the store and the model.
+fn act(edit model: Model, action: Action) {
+  result = command_for(action)
+  expected = model.apply(action)
+  expect result.exit_code == if expected is none { 1 } else { 0 }
+
+  // What a merge prints depends on the files, and the model has none.
+  if action is not :merge { expect result.stdout == (expected else "") }
+}
+
+fn expect_reports_match(model: Model, corners: Corners, need: Int) {
+  expect output("shifts") == model.shift_list()
+  (x1, y1, x2, y2) = corners
+  for (includes_open, flag) in [(false, ""), (true, " --include-open")] {
+    for (view, expected) in model.reports(corners, need, includes_open) {
+      expect output("query {x1} {y1} {x2} {y2} --need {need} --show {view}{flag}") == expected
+    }
+  }
+}
+
+// With so few shifts, cells and numbers, steps often name the same ones.
 type Day = mon | tue | wed
 type Near = Int where -2 <= it <= 2
 type RunNumber = Int where 1 <= it <= 3
@@ -332,76 +365,6 @@ type Step =
 
 type Steps = List<Step> where it.size <= 20
 
-type Model {
-  passes: Set<(Day, Int, Int, Int)> = Set(),
-  open: Set<Day> = Set(),
-  sealed: Set<Day> = Set(),
-}
-
-// Returns false if the step should be refused.
-fn Model.apply(edit self, step: Step) -> Bool {
-  match step {
-    :record(day, log) => {
-      if @sealed.has(day) { return false }
-      @open.add(day)
-      for (x, y, number) in log { @passes.add((day, x, y, number)) }
-    }
-    :seal(day) => {
-      if not @open.has(day) { return @sealed.has(day) }
-      @open.retain(other => other != day)
-      @sealed.add(day)
-    }
-    :discard(day) => {
-      if not @open.has(day) { return false }
-      @open.retain(other => other != day)
-      @passes.retain(pass => pass.0 != day)
-    }
-    :merge | :power_cut => {}
-  }
-
-  true
-}
-
-fn Model.report(self, corners: (Near, Near, Near, Near), need: Int, includes_open: Bool) -> Text {
-  (x1, y1, x2, y2) = corners
-  var text = "", short = 0, area = 0
-  for y in reverse min(y1, y2)..max(y1, y2) + 1 {
-    for x in min(x1, x2)..=max(x1, x2) {
-      total = @passes.count(pass => {
-        pass.1 == x and pass.2 == y and (includes_open or @sealed.has(pass.0))
-      })
-
-      verdict = if total < need { "needs {need - total}" } else { "ok" }
-      text.add("{x} {y} {total} {verdict}\n")
-      short += Int(total < need)
-      area += 1
-    }
-  }
-
-  text.add("{short} of {area} cells short of {need.with_noun("pass", "passes")}")
-  if not includes_open and @open.size > 0 {
-    text.add(", not counting {@open.size.with_noun("open shift", "open shifts")}")
-  }
-
-  text + "\n"
-}
-
-fn exit_code_of(step: Step) -> Int {
-  match step {
-    :record(day, log) => {
-      lines = log.map(((x, y, number)) => "{x} {y} {number}\n")
-      run_command("s record {day.name}", lines.join("")).exit_code
-    }
-    :seal(day) => run_command("s seal {day.name}").exit_code
-    :discard(day) => run_command("s discard {day.name}").exit_code
-    :merge => run_command("s merge").exit_code
-    :power_cut => {
-      scenarios.power_loss()
-      0
-    }
-  }
-}
-
 test "after any commands, reports match a simple model" (
   steps: Steps,
   corners: (Near, Near, Near, Near),
@@ -410,13 +373,91 @@ test "after any commands, reports match a simple model" (
   with_store(() => {
     var model = Model {}
     for step in steps {
-      expected_code = if model.apply(step) { 0 } else { 1 }
-      expect exit_code_of(step) == expected_code
+      act(edit model, match step {
+        :record(day, log) =>
+          :record(day.name, log.map(((x, y, number)) => (Int(x), Int(y), Int(number))))
+        :seal(day) => :seal(day.name)
+        :discard(day) => :discard(day.name)
+        :merge => :merge
+        :power_cut => :power_cut
+      })
     }
 
     (x1, y1, x2, y2) = corners
-    command = "query {x1} {y1} {x2} {y2} --need {need}"
-    expect output(command) == model.report(corners, need, includes_open: false)
-    expect output("{command} --include-open") == model.report(corners, need, includes_open: true)
+    expect_reports_match(model, (x1, y1, x2, y2), need)
+  })
+}
+
+// A site is 33 cells square, and lies across the origin or in a corner of the grid.
+const reach = 16
+
+table Site     | x: Int                | y: Int {
+  middle       | 0                     | 0
+  top_left     | reach - (1 << 31)     | (1 << 31) - 1 - reach
+  bottom_right | (1 << 31) - 1 - reach | reach - (1 << 31)
+}
+
+type Offset = Int where -reach <= it <= reach
+type Patch = (Offset, Offset, Offset, Offset)
+
+fn Site.corners(self, patch: Patch) -> Corners {
+  (@x + patch.0, @y + patch.1, @x + patch.2, @y + patch.3)
+}
+
+// A log is a patch of ground, with one run over it or with some that have large numbers.
+type Runs = first | second | four
+
+fn Runs.numbers(self) -> List<Int> {
+  match self {
+    :first => [1]
+    :second => [2]
+    :four => [0, 1, 300, 4_294_967_295]
+  }
+}
+
+type LargeStep =
+  | record(Day, Patch, Runs)
+  | new_sealed_shift(Patch, Runs)
+  | seal(Day)
+  | discard(Day)
+  | merge
+  | power_cut
+
+type LargeSteps = List<LargeStep> where it.size <= 8
+type LargeNeed = Int where 1 <= it <= 16
+
+test "reports match the model when files have several blocks, anywhere on the grid" (
+  site: Site,
+  steps: LargeSteps,
+  patch: Patch,
+  need: LargeNeed,
+) with scenarios {
+  set_time_limit(120s)
+  with_store(() => {
+    // Whatever the steps are, a sealed file and an open one have two blocks each.
+    var model = Model {}
+    whole_site = site.corners((-reach, -reach, reach, reach))
+    act(edit model, :record("sun", sweep(whole_site, [1])))
+    act(edit model, :seal("sun"))
+    act(edit model, :record("mon", sweep(whole_site, [2])))
+    expect run_command("s query 0 0 0 0 --need 1 --include-open --stats").stderr
+      .ends_with(" of 4 blocks\n")
+
+    for at, step in steps {
+      match step {
+        :record(day, ground, by) =>
+          act(edit model, :record(day.name, sweep(site.corners(ground), by.numbers())))
+        :new_sealed_shift(ground, by) => {
+          act(edit model, :record("day-{at}", sweep(site.corners(ground), by.numbers())))
+          act(edit model, :seal("day-{at}"))
+        }
+        :seal(day) => act(edit model, :seal(day.name))
+        :discard(day) => act(edit model, :discard(day.name))
+        :merge => act(edit model, :merge)
+        :power_cut => act(edit model, :power_cut)
+      }
+    }
+
+    expect_reports_match(model, site.corners(patch), need)
   })
 }

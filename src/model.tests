@@ -1,0 +1,105 @@
+// A plain model of the commands. It's written from SPEC.md and README.md, and shares no code with
+// the store.
+
+pub type Corners = (Int, Int, Int, Int)
+pub type Line = (Int, Int, Int)
+
+pub type Action = record(Text, List<Line>) | seal(Text) | discard(Text) | merge | power_cut
+
+data Shift { passes: Set<Line> = Set(), is_sealed: Bool = false }
+
+pub data Model { shifts: Map<Text, Shift> = Map() }
+
+// Returns what the command should print, or none if it should be refused.
+pub fn Model.apply(edit self, action: Action) -> Text? {
+  match action {
+    :record(name, log) => {
+      edit shift = @shifts.get_or_insert(name, Shift {})
+      if shift.is_sealed { return none }
+      earlier = shift.passes.size
+      shift.passes.extend(log)
+      added = shift.passes.size - earlier
+      "{name}: {added} new, {log.size - added} repeated, {shift.passes.size} in the shift\n"
+    }
+    :seal(name) => {
+      edit shift = @shifts.get(name) else return none
+      shift.is_sealed = true
+      "{name}: sealed with {shift.passes.size.with_noun("pass", "passes")}\n"
+    }
+    :discard(name) => {
+      if (try @shifts.get(name)).is_sealed { return none }
+      @shifts.retain((other, _) => other != name)
+      ""
+    }
+    :merge | :power_cut => ""
+  }
+}
+
+pub fn Model.shift_list(self) -> Text {
+  lines = @shifts.map((name, shift) => {
+    "{name} {if shift.is_sealed { "sealed" } else { "open" }} {shift.passes.size}\n"
+  })
+
+  lines.join("")
+}
+
+// Returns each view's name and its report.
+pub fn Model.reports(self, corners: Corners, need: Int, includes_open: Bool) -> List<(Text, Text)> {
+  var totals = Map<(Int, Int), Int>()
+  for _, shift in @shifts {
+    if shift.is_sealed or includes_open {
+      for (x, y, _) in shift.passes { totals.increment((x, y)) }
+    }
+  }
+
+  (x1, y1, x2, y2) = corners
+  label_width = max("{y1}".size, "{y2}".size)
+  var cells = "", short = "", map = "", short_count = 0, area = 0
+  for y in reverse min(y1, y2)..max(y1, y2) + 1 {
+    map.add("{y}".pad_start(label_width) + " ")
+    for x in min(x1, x2)..=max(x1, x2) {
+      total = totals.get((x, y)) else 0
+      area += 1
+      if total < need {
+        line = "{x} {y} {total} needs {need - total}\n"
+        cells.add(line)
+        short.add(line)
+        map.add(if need - total > 9 { "+" } else { "{need - total}" })
+        short_count += 1
+      } else {
+        cells.add("{x} {y} {total} ok\n")
+        map.add(".")
+      }
+    }
+
+    map.add("\n")
+  }
+
+  var summary = "{short_count} of {area} cells short of {need.with_noun("pass", "passes")}"
+  open_count = @shifts.count((_, shift) => not shift.is_sealed)
+  if not includes_open and open_count > 0 {
+    summary.add(", not counting {open_count.with_noun("open shift", "open shifts")}")
+  }
+
+  [
+    ("cells", "{cells}{summary}\n"),
+    ("short", "{short}{summary}\n"),
+    ("map", "{map}{summary}\n"),
+    ("summary", "{summary}\n"),
+  ]
+}
+
+// The log of some runs that each cover a whole rectangle.
+pub fn sweep(corners: Corners, numbers: [Int]) -> List<Line> {
+  (x1, y1, x2, y2) = corners
+  var log = List<Line>()
+  for number in numbers {
+    for y in min(y1, y2)..=max(y1, y2) {
+      for x in min(x1, x2)..=max(x1, x2) { log.push((x, y, number)) }
+    }
+  }
+
+  log
+}
+
+pub fn log_text(log: [Line]) -> Text { log.map(((x, y, number)) => "{x} {y} {number}\n").join("") }
