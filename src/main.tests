@@ -4,7 +4,8 @@ import server/scenarios {
   CommandResult, check_all_or_nothing, check_concurrent, read_file, remove_file, run_command,
   write_file,
 }
-import ./model { Action, Corners, Model, log_text, sweep }
+import tasks
+import ./model { Action, Corners, Line, Model, log_text, sweep }
 
 // Commands that print all that the logs below can put in the store.
 const whole_state: List<Text> = [
@@ -37,9 +38,10 @@ fn failure(exit_code: Int, message: Str) -> CommandResult {
   CommandResult { exit_code, stderr: "roller: {message}\n" }
 }
 
-fn damage(path: Str) {
+// Flips a bit, so a second call undoes the first.
+fn damage(path: Str, at: Size = 0) {
   var contents = scenarios.read_file_bytes(path) else panic("{path} should exist")
-  contents[0] ^= 1
+  contents[at] ^= 1
   write_file(path, contents)
 }
 
@@ -437,8 +439,7 @@ test "reports match the model when files have several blocks, anywhere on the gr
     // Whatever the steps are, a sealed file and an open one have two blocks each.
     var model = Model {}
     whole_site = site.corners((-reach, -reach, reach, reach))
-    act(edit model, :record("sun", sweep(whole_site, [1])))
-    act(edit model, :seal("sun"))
+    record_and_seal(edit model, "sun", sweep(whole_site, [1]))
     act(edit model, :record("mon", sweep(whole_site, [2])))
     expect run_command("s query 0 0 0 0 --need 1 --include-open --stats").stderr
       .ends_with(" of 4 blocks\n")
@@ -447,10 +448,8 @@ test "reports match the model when files have several blocks, anywhere on the gr
       match step {
         :record(day, ground, by) =>
           act(edit model, :record(day.name, sweep(site.corners(ground), by.numbers())))
-        :new_sealed_shift(ground, by) => {
-          act(edit model, :record("day-{at}", sweep(site.corners(ground), by.numbers())))
-          act(edit model, :seal("day-{at}"))
-        }
+        :new_sealed_shift(ground, by) =>
+          record_and_seal(edit model, "day-{at}", sweep(site.corners(ground), by.numbers()))
         :seal(day) => act(edit model, :seal(day.name))
         :discard(day) => act(edit model, :discard(day.name))
         :merge => act(edit model, :merge)
@@ -459,5 +458,152 @@ test "reports match the model when files have several blocks, anywhere on the gr
     }
 
     expect_reports_match(model, site.corners(patch), need)
+  })
+}
+
+fn record_and_seal(edit model: Model, shift: Str, log: [Line]) {
+  act(edit model, :record(shift, log))
+  act(edit model, :seal(shift))
+}
+
+fn has_run(id: Int) -> Bool {
+  scenarios.read_file_bytes("s/{id.zero_pad(6)}.run") is not none
+}
+
+// "sun" is sealed in run 1, and is too large to be merged with "mon" in run 2 and the open "tue" in
+// run 3. Sealing "tue" merges the last two into run 4. Each shift covers the cells from (0, 0) to
+// (1, 0), and "mon" and "tue" have `size` passes there.
+fn tiered_store(size: Int) -> Model {
+  var model = Model {}
+  record_and_seal(edit model, "sun", sweep((0, 0, 2, 1), List.filled_by(size / 2, n => n)))
+  log = sweep((0, 0, 1, 0), List.filled_by(size / 2, n => n))
+  record_and_seal(edit model, "mon", log)
+  act(edit model, :record("tue", log))
+  model
+}
+
+test "whatever fails in a merge that leaves an older file in place, no pass is lost or doubled"
+    with scenarios {
+  set_time_limit(120s)
+  with_store(() => {
+    var model = tiered_store(4)
+    check_all_or_nothing("s seal tue", reads: whole_state)
+
+    _ = model.apply(:seal("tue"))
+    expect has_run(1) and not has_run(2) and not has_run(3)
+    expect_reports_match(model, (0, 0, 2, 1), 3)
+  })
+}
+
+test "a seal that's stopped as it merges files of several blocks keeps its word" with scenarios {
+  set_time_limit(120s)
+  with_store(() => {
+    var model = tiered_store(1100)
+    printed = simulate(() => run_command("s seal tue").stdout)
+    scenarios.power_loss()
+
+    is_sealed = output("shifts").contains("tue sealed")
+    expect is_sealed or printed == ""
+    if is_sealed { _ = model.apply(:seal("tue")) }
+    expect output("query 0 0 2 1 --need 3") == model.report((0, 0, 2, 1), 3, includes_open: false)
+  })
+}
+
+// The second command takes the run id, and perhaps the shift number, that the first was using.
+test "what a stopped command leaves behind doesn't get into a different one" with scenarios {
+  set_time_limit(120s)
+  with_store(() => {
+    var model = tiered_store(4)
+    first: Action =
+      each(:record("wed", [(0, 0, 1), (1, 1, 1)]), :seal("tue"), :merge, :discard("tue"))
+    result = simulate(() => command_for(first))
+
+    var with_first = copy model
+    _ = with_first.apply(first)
+
+    log = [(0, 0, 1), (2, 0, 7)]
+    record_and_seal(edit model, "thu", log)
+    _ = with_first.apply(:record("thu", log))
+    _ = with_first.apply(:seal("thu"))
+    scenarios.power_loss()
+
+    // A command that didn't report success may have been done or not, but never in part.
+    if result.exit_code == 0 or output("shifts") != model.shift_list() { model = with_first }
+    expect output("shifts") == model.shift_list()
+    expect output("query 0 0 2 1 --need 3 --include-open")
+      == model.report((0, 0, 2, 1), 3, includes_open: true)
+  })
+}
+
+test "a day's commands can be retried through any fault, and each pass counts once" with scenarios {
+  set_time_limit(120s)
+  with_store(() => {
+    var model = tiered_store(4)
+    log = [(0, 0, 1), (1, 1, 1)]
+    day: List<Action> = [
+      :record("tue", log),
+      :seal("tue"),
+      :record("wed", log),
+      :seal("wed"),
+      :merge,
+    ]
+
+    // The engineer stops at the first command that fails, and later goes on from there.
+    failed_at = simulate(() => day.find_where(action => command_for(action).exit_code != 0))
+    for action in day[failed_at else day.size..] { expect command_for(action).exit_code == 0 }
+
+    scenarios.power_loss()
+    for action in day { _ = model.apply(action) }
+    expect output("shifts") == model.shift_list()
+    expect output("query 0 0 2 1 --need 3") == model.report((0, 0, 2, 1), 3, includes_open: false)
+  })
+}
+
+test "a query beside two seals and a merge counts each shift whole and once" with scenarios {
+  set_time_limit(120s)
+  with_store(() => {
+    var model = tiered_store(4)
+    act(edit model, :record("wed", sweep((0, 0, 1, 1), [1, 2])))
+
+    // Sealing and merging don't change this report, so it has just one right answer.
+    query = "s query 0 0 2 1 --need 3 --include-open"
+    commands = ["s seal tue", "s seal wed", "s merge", query]
+    results = simulate(only: [], () => tasks.map(commands, command => run_command(command)))
+    expect results.all(result => result.exit_code == 0 and result.stderr == "")
+    expect results[3].stdout == model.report((0, 0, 2, 1), 3, includes_open: true)
+
+    for shift in ["tue", "wed"] { _ = model.apply(:seal(shift)) }
+    expect_reports_match(model, (0, 0, 2, 1), 3)
+  })
+}
+
+test "damage in a file's last block stops a seal, a merge or a report that needs it"
+    with scenarios {
+  with_store(() => {
+    // Byte 3,200 is in the second of the two blocks, which the cells near the origin don't need.
+    var model = Model {}
+    act(edit model, :record("mon", sweep((0, 0, 32, 32), [1])))
+    refusal = failure(3, "the file s/000001.run is damaged or missing")
+    damage("s/000001.run", at: 3200)
+    expect run_command("s seal mon") == refusal
+    expect run_command("s record mon a.log") == refusal
+
+    damage("s/000001.run", at: 3200)
+    act(edit model, :seal("mon"))
+    record_and_seal(edit model, "tue", [(0, 0, 1)])
+    damage("s/000001.run", at: 3200)
+    expect run_command("s merge") == refusal
+    expect run_command("s query 0 0 32 32 --need 1") == refusal
+    expect_reports_match(model, (0, 0, 3, 3), 2)
+  })
+}
+
+test "a manifest that has been emptied or zeroed isn't taken for an empty store" with scenarios {
+  with_store(() => {
+    run_all(["record mon a.log", "seal mon"])
+    write_file("s/manifest", List.filled(each(0, 4, 64), u8(0)))
+    command = each("init", "shifts", "merge", "record tue b.log", "query 0 0 1 1 --need 1")
+    expect run_command("s {command}") == failure(3, "the file s/manifest is damaged or missing")
+    expect has_run(1)
   })
 }

@@ -89,6 +89,11 @@ pub fn Model.reports(self, corners: Corners, need: Int, includes_open: Bool) -> 
   ]
 }
 
+// The usual view, which has every cell.
+pub fn Model.report(self, corners: Corners, need: Int, includes_open: Bool) -> Text {
+  @reports(corners, need, includes_open)[0].1
+}
+
 // The log of some runs that each cover a whole rectangle.
 pub fn sweep(corners: Corners, numbers: [Int]) -> List<Line> {
   (x1, y1, x2, y2) = corners
