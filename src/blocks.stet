@@ -40,7 +40,6 @@ pub fn decode(encoded: [u8]) -> List<Pass>? {
 
   var passes = List<Pass>(), key = u64(0), at = 0
   while at < encoded.size {
-    invariant 0 <= at <= encoded.size
     invariant key == (passes.last()?.key else 0)
     invariant every written: List<Pass> {
       if is_set(written) and encoded == encoding(written) {
@@ -65,14 +64,6 @@ inline fn read_number(encoded: [u8], edit at: Int) -> u64? {
     if encoded[old at..].starts_with(leb128.encoding(n)) {
       result == n and at == old at + leb128.encoding(n).size
     }
-  }
-
-  prove every n: u64 {
-    if encoded[at..].starts_with(leb128.encoding(n)) {
-      leb128.end(encoded[at..], 0) == leb128.encoding(n).size and leb128.first(encoded[at..]) == n
-    }
-  } by {
-    leb128.reads_back(encoded[at..], n)
   }
 
   leb128.read(encoded, edit at)

@@ -32,8 +32,6 @@ spec fn numbers_ascend(shifts: [Shift]) -> Bool {
 pub proof fn shifts_have_their_own_numbers(manifest: Manifest, a: Text, b: Text) {
   require a != b, manifest.shifts.has(a), manifest.shifts.has(b)
   claim manifest.shifts[a].number != manifest.shifts[b].number
-
-  later_shifts_have_larger_numbers(manifest.shifts.values())
 }
 
 proof fn later_shifts_have_larger_numbers(shifts: [Shift]) {

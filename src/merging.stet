@@ -66,7 +66,6 @@ pub fn open(folder: Path, inputs: [Run], window: Window, take extra: List<Pass> 
 
   var sources = List<Source>()
   for at, run in inputs {
-    invariant sources.size == at
     invariant every source in sources { source.taken.is_empty() and source.window() == window }
     invariant every stored: List<RunFile> {
       if belong_to(stored, folder, inputs) and are_on_disk(stored) {
@@ -141,19 +140,7 @@ fn take_up_to(edit sources: [Source], limit: Pass) -> List<Pass> {
 
   // Later runs are smaller, so starting with them copies the least.
   var batch = List<Pass>()
-  for at in reverse 0..sources.size {
-    invariant every i in 0..at { identical(sources[i], (old sources)[i]) }
-    invariant every i in at..sources.size { sources[i].is_after_taking((old sources)[i], limit) }
-    invariant every pass: Pass {
-      batch.has(pass)
-        == any i in at..sources.size { (old sources)[i].waiting_up_to(limit).has(pass) }
-    }
-
-    invariant if are_sets(old sources) { is_set(batch) }
-
-    sources[at].move_up_to(limit, edit batch)
-  }
-
+  for edit source in reverse sources { source.move_up_to(limit, edit batch) }
   batch
 }
 

@@ -73,6 +73,4 @@ pub fn Plan.take_total(edit self, cell: Cell) -> Size {
 pub proof fn rows_follow_on(plan: Plan, y: Int) {
   require plan.is_at(plan.survey.rectangle.high.x + 1, y)
   claim plan.is_at(plan.survey.rectangle.low.x, y - 1)
-
-  prove every total in plan.rolled { plan.survey.totals.cells.has(total) }
 }

@@ -75,7 +75,6 @@ fn draw_map(survey: Survey, need: Need) {
 
     var row = ""
     for x in Int(low.x)..Int(high.x) + 1 {
-      invariant identical(plan.survey, survey) and plan.is_at(x, y)
       invariant row == row_marks(survey, need, y, x)
 
       match shortfall(plan.take_total(Cell { x: i32(x), y: i32(y) }), need) {
@@ -109,7 +108,6 @@ fn count_short(survey: Survey, need: Need) -> i128 {
 
   // Counting the finished cells leaves those that no roller has reached among the short ones.
   finished = survey.totals.cells.count(total => shortfall(total.count, need) == 0)
-  proof totals.cells_ascend(survey.totals)
   proof each_entry_finishes_one_cell(survey.totals.cells, survey.rectangle, need)
   survey.rectangle.area() - finished
 }

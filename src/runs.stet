@@ -168,10 +168,7 @@ proof fn skipping_misses_nothing(stored: RunFile, window: Window, from: Int, to:
     == within(window, stored.blocks[..from].flat_map(block => block))
   decreases to - from
 
-  if from < to {
-    skipping_misses_nothing(stored, window, from, to - 1)
-    prove within(window, stored.blocks[to - 1]).is_empty()
-  }
+  if from < to { skipping_misses_nothing(stored, window, from, to - 1) }
 }
 
 fn Reader.read_block(self, at: Size) -> List<Pass> {
@@ -182,12 +179,6 @@ fn Reader.read_block(self, at: Size) -> List<Pass> {
   }
 
   entry = @index.blocks[at]
-  prove every stored: RunFile {
-    if @follows(stored) {
-      at < stored.blocks.size and has_block(stored.contents, entry, stored.blocks[at])
-    }
-  }
-
   encoded = read_checked(@file, entry.offset, entry.size, entry.checksum)
   blocks.decode(encoded) else fail Damaged { file: @file.name }
 }

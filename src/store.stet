@@ -174,6 +174,8 @@ pub fn query(folder: Path, rectangle: Rectangle, includes_open: Bool) -> Survey 
   claim before load(from) { from == folder }
   claim before runs.open(_, _, window) { window == rectangle.window() }
   claim if succeeds { result.rectangle == rectangle }
+
+  // If the manifest's runs are as they were written, it counts just their passes in the rectangle.
   claim if succeeds {
     last load returned manifest
       and result.shifts_left_out == (if includes_open { 0 } else { manifest.open_runs().size })
@@ -214,6 +216,8 @@ fn survey(edit merger: Merger, rectangle: Rectangle, shifts_left_out: Size) -> S
   var totals = Totals.new()
   while merger.next_batch() is some(batch) {
     invariant totals.counted == merger.given
+
+    // The merger is still reading the same files, through the same window.
     invariant merger.window == old merger.window and merger.extra.is_empty()
     invariant every stored: List<RunFile> {
       if (old merger).follows(stored) and are_on_disk(stored) { merger.follows(stored) }

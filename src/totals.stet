@@ -57,8 +57,6 @@ pub fn Totals.add_all(edit self, passes: [Pass]) {
 
 pub proof fn cells_ascend(totals: Totals) {
   claim totals.cells.strictly_sorted((a, b) => a.key < b.key)
-
-  keys_ascend(totals.cells)
 }
 
 // A cell's total is the count in its entry, or 0 if it has none.
@@ -70,24 +68,4 @@ pub proof fn entries_are_the_totals(totals: Totals, key: u64) {
   claim totals.count_at(key) == 0 or any total in totals.cells { total.key == key }
 
   cells_ascend(totals)
-  one_entry_counts(totals.cells, key)
-}
-
-proof fn keys_ascend(cells: [Total]) {
-  require every i in 1..cells.size { cells[i - 1].key < cells[i].key }
-  claim cells.strictly_sorted((a, b) => a.key < b.key)
-
-  if cells.size > 1 { keys_ascend(cells[..cells.size - 1]) }
-}
-
-proof fn one_entry_counts(cells: [Total], key: u64) {
-  require cells.strictly_sorted((a, b) => a.key < b.key)
-
-  claim every total in cells {
-    if total.key == key { count_in(cells, key) == total.count }
-  }
-
-  claim count_in(cells, key) == 0 or any total in cells { total.key == key }
-
-  if cells.size > 0 { one_entry_counts(cells[..cells.size - 1], key) }
 }

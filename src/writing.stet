@@ -70,8 +70,8 @@ fn send_run(
 
   var writer = Writer {}
   while merger.next_batch() is some(batch) {
+    // Each pass that the merger has given is in a block that was sent, or in the pending one.
     invariant old merger.given + writer.passes() == merger.given
-    invariant merger.window == old merger.window and merger.extra == old merger.extra
     invariant every stored: List<RunFile> {
       if (old merger).follows(stored) and are_on_disk(stored) { merger.follows(stored) }
     }
@@ -99,9 +99,7 @@ spec fn Writer.passes(self) -> [Pass] { @done.flat_map(block => block) + @pendin
 fn Writer.add_all(edit self, batch: [Pass], block_size: Size, output: fn([u8]) fails io.Error) {
   claim if succeeds { @passes() == (old self).passes() + batch }
 
-  for at, pass in batch {
-    invariant @passes() == (old self).passes() + batch[..at]
-
+  for pass in batch {
     @add(pass)
     if @pending.size == block_size { @finish_block(output) }
   }

@@ -37,12 +37,6 @@ proof fn taking_adds_the_batch(
   require are_after_taking(now, was, limit), is_all_up_to(batch, was, limit)
   require has_what_was_taken(given, was)
   claim has_what_was_taken(given + batch, now)
-
-  prove every pass: Pass {
-    every i in 0..now.size {
-      now[i].taken.has(pass) == (was[i].taken.has(pass) or was[i].waiting_up_to(limit).has(pass))
-    }
-  }
 }
 
 proof fn taking_keeps_the_order(
@@ -61,17 +55,6 @@ proof fn taking_keeps_the_order(
     prove are_sets(was)
     prove every next in batch {
       next <= limit and every pass in given { pass < next }
-    } by {
-      prove batch.has(next)
-    }
-
-    prove is_set(given + batch)
-    prove every i in 0..now.size {
-      every pass in batch { now[i].is_past(pass) }
-    }
-
-    prove every i in 0..now.size {
-      every pass in given { now[i].is_past(pass) }
     }
   }
 }

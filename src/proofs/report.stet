@@ -10,8 +10,6 @@ proof fn each_entry_finishes_one_cell(cells: [Total], rectangle: Rectangle, need
   if cells.last() is some(added) {
     earlier = cells[..cells.size - 1]
     each_entry_finishes_one_cell(earlier, rectangle, need)
-    prove count_in(earlier, added.key) == 0
-    prove cells == earlier + [added]
     entry_changes_one_row(earlier, added, rectangle, need, rectangle.high.y + 1)
   } else {
     unrolled_rows_are_short(cells, rectangle, need, rectangle.high.y + 1)
@@ -70,7 +68,6 @@ proof fn entry_changes_its_row(
     entry_changes_its_cell(earlier, added, x, y)
   }
 
-  entry_changes_its_cell(earlier, added, cell.x, y)
   count_differs_at(
     range_list(rectangle.low.x, rectangle.high.x + 1),
     cell.x - rectangle.low.x,
