@@ -312,6 +312,7 @@ test "a query sees the store before or after a change that removes its files" wi
 }
 
 test "a merge can run beside any other command" with scenarios {
+  set_time_limit(120s)
   with_store(() => {
     run_all(["record mon a.log", "seal mon", "record tue b.log", "seal tue", "record wed a.log"])
     other = each("query 0 0 1 1 --need 2", "record wed b.log", "merge")

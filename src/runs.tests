@@ -1,5 +1,6 @@
 import system { FakeDisk }
 import ./helpers { write_run }
+import ./index { Block }
 import ./passes { into_set }
 import ./zorder { Cell, Rectangle, cell_at }
 
@@ -73,3 +74,25 @@ test "another run's file is noticed" {
 
 expect id_of("000012.run") == 12 and id_of("1234567.run") == 1_234_567
 expect ["12.run", "+00012.run", "000012.run.bak", "manifest"].all(name => id_of(name) is none)
+
+// The proofs name a run's file by `path_of` too, so they wouldn't notice two runs that shared one.
+test "each run has a file name of its own" (id: Size) {
+  expect id_of(file_name(id)) == id
+  expect "{path_of("s", id)}" == "s/{file_name(id)}"
+}
+
+test "bytes that match their checksum, but aren't an index or a block, are damage" {
+  junk: List<u8> = [0xff]
+  block = Block { first_key: 0, last_key: 0, offset: 0, size: 1, checksum: crc.crc32c(0, junk) }
+  index = each(copy junk, bytes.encode(Index { blocks: [block] }))
+  io.save("000001.run", concat([junk, index]))
+  run = Run {
+    id: 1,
+    pass_count: 1,
+    index_offset: 1,
+    index_size: index.size,
+    index_checksum: crc.crc32c(0, index),
+  }
+
+  expect read_whole(run) fails Damaged { .. }
+}
