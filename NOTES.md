@@ -18,6 +18,8 @@
 5. Ground with fewer passes than I require is never called finished, even if no roller has been there.
 6. A query jumps over the stretches of keys that lie outside my rectangle.
 7. A damaged file gives me an error, and never a wrong total.
+8. Two shifts never share a number, so their passes never fall together.
+9. A run is durable before a manifest lists it, and an id that has been listed is never used again.
 
 ## Other rules
 - X and Y run from -2147483648 to 2147483647, and PASS from 0 to 4294967295. `--need` is at least 1.
@@ -29,6 +31,8 @@
 - A query's corners may come in any order. It exits with 0 even if cells are short, and its last line
   says how many open shifts it left out.
 - A seal reads its shift's file first, and refuses if it's damaged.
+- A change whose command failed or was killed before it printed may show in `shifts` or a query, and
+  yet be undone by a power cut. Running the command again makes it last.
 - If the merge after a seal fails, the seal stands, and the command warns and exits with 0.
 - A query notices damage only in what it reads. A damaged sealed file can't be repaired, and blocks
   any merge that includes it.

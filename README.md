@@ -60,27 +60,47 @@ file, and a query holds its rectangle's totals.
 
 ## How sure it is
 **Proved**
-- Every cell has a key of its own, and a key passes the rectangle test exactly when its cell is
-  inside, edges and corners included.
-- A jump lands on the very next key inside the rectangle. The search of an index skips no block that
-  spans such a key, and picks no other.
-- Sorting a log, or joining two sorted lists of passes, keeps every pass exactly once.
-- Counting a pass adds one to its own cell and to no other. A total lacks no passes exactly when it
-  reaches the required count.
-- Recording, sealing and discarding leave each sealed shift's entry in the manifest as it was.
-- A seal is confirmed only after a manifest that has it sealed was saved. A run is removed only
-  after one that doesn't list it was. That a save is atomic and durable is taken on trust from the
-  standard library.
+- A rectangle has just the cells between its corners, edges included. Every cell has a key of its
+  own, and a key passes the rectangle test exactly when its cell is inside.
+- A query counts each pass that its manifest's runs hold in the rectangle once, for that pass's own
+  cell, and counts nothing else. It reads only blocks that span a key of the rectangle.
+- A report prints exactly what `src/report_text.stet` says, in all four views. Each cell is judged
+  once, by its own total, and the summary counts every cell that's short, rolled or not. If the
+  counting fails, no report is printed.
+- A new run has exactly the passes that went into it, each once, in a form that reads back. For a
+  merge, those are the passes of the runs that it replaces. For `record`, they're the shift's earlier
+  passes and the log's.
+- No command changes the sealed runs, except to add the run of the shift that it seals, or to put a
+  merged run in the place of its inputs. Recording, sealing or discarding a shift leaves every other
+  shift's entry as it was.
+- Two shifts never share a number, and no run is written under an id that a manifest has listed.
+- A run is saved durably before a manifest lists it, and removed only after a manifest that doesn't
+  list it was. A seal is confirmed only after a manifest that has it sealed was saved durably.
+
+**Where the proofs stop**
+- What they say about stored passes supposes that each file still has the bytes that were written
+  to it. `src/layout.stet` says what those are. For a file that doesn't, there are the checksums,
+  which are 32 bits, and so can miss one random change in about four billion.
+- They follow a run's bytes as far as `send` in `src/writing.stet`, which hands them to the standard
+  library. That a save keeps its bytes, and is atomic and durable, is taken on trust.
+- They're about one command at a time, and suppose that it starts from the manifest that was saved
+  last. That the lock sees to this is only tested.
+- They say that an answer is right, and not that there is one. That a valid command finishes and
+  succeeds is only tested.
 
 **Checked on every call**
-- Passes strictly ascend as they're written and as they're counted, so none is there twice.
+- Each manifest, index and block that's read matches its checksum. A manifest's shift numbers
+  ascend, and its next number and next run id are above all those in use.
+- Passes strictly ascend as they're written and as they're counted, whatever the files hold.
 - Before a change is saved, the sealed shifts' entries are as they were, and the sealed files hold
   exactly as many passes as were sealed.
-- Each manifest, index and block that's read matches its checksum.
 
 **Only tested**
-- Reading logs, the file format, merging files a block at a time, and the reports. These join the
-  proved parts together, and the whole is compared with a simple model.
-- Surviving a kill, a power cut or a failing disk at each file operation, in simulation, and real
-  kills at random moments.
-- Commands that run at the same time.
+- Reading the command line and logs, the names of files, and what the other commands print. Whole
+  sessions are compared with a simple model in every view, on files of several blocks, at the origin
+  and in the grid's corners.
+- Surviving a kill, a power cut or a failing disk at each file operation, in simulation. That takes
+  in merges that leave an older file in place, files of several blocks, and the commands that come
+  after. A script sends real kills at random moments.
+- Commands that run at the same time, and damaged files.
+- That a store from an earlier build can still be read.
