@@ -146,6 +146,8 @@ fn Writer.finish(edit self, id: Size, path: Path, output: fn([u8]) fails io.Erro
   }
 
   if not @pending.is_empty() { @finish_block(output) }
+
+  // allow(slow-guard): the order is tested once for each file, as the index is about to be written.
   index = Index { blocks: @entries }
   encoded = bytes.encode(index)
   var contents: ProofOnly<List<u8>> = proof_only(@sent)
