@@ -1,9 +1,11 @@
 // These tests run the real main on a simulated machine.
 import codec
+import file_details
 import server/scenarios {
   CommandResult, check_all_or_nothing, check_concurrent, read_file, remove_file, run_command,
   write_file,
 }
+import sim
 import tasks
 import ./model { Action, Corners, Line, Model, log_text, sweep }
 
@@ -606,5 +608,37 @@ test "a manifest that has been emptied or zeroed isn't taken for an empty store"
     command = each("init", "shifts", "merge", "record tue b.log", "query 0 0 1 1 --need 1")
     expect run_command("s {command}") == failure(3, "the file s/manifest is damaged or missing")
     expect has_run(1)
+  })
+}
+
+// Makes "current" a link to this folder, as `ln -sfn` does.
+fn point_link_at(target: Path) {
+  scenarios.main_host().edit_disk(disk => {
+    with Fs, Disk, FileInfo, FileControl = edit disk {
+      file_details.make_symlink(target, "next")
+      expect Fs.rename(:path("next"), :path("current")) is :done
+    }
+  })
+}
+
+test "a link that's pointed at another store during a merge doesn't cost that store its shifts"
+    with scenarios {
+  with_store(() => {
+    run_all(["record mon a.log", "seal mon", "record tue b.log", "seal tue"])
+    for command in ["init", "record sun b.log", "seal sun"] {
+      expect run_command("t {command}").exit_code == 0
+    }
+
+    point_link_at("s")
+    operation = each(1..=100)
+    (_, moved) = sim.pause_at_file_operation(
+      operation,
+      1m,
+      () => run_command("current merge"),
+      _ => point_link_at("t"),
+    )
+
+    if operation == 100 { expect moved is none }  // So no operation was left out.
+    expect run_command("t shifts").stdout == "sun sealed 2\n"
   })
 }
