@@ -10,6 +10,26 @@ import ./store
 import ./writing
 import ./zorder { Cell, Rectangle }
 
+// The store's path may lead somewhere else at any moment. So a command opens the folder once, as
+// `run` claims, and reaches each of its files through that. Only a log is read by its path.
+claim never uses files except [
+  io.Folder.open_or_create,
+  io.Folder.open_to_edit,
+  io.Folder.open_to_read,
+  io.Folder.exists,
+  io.Folder.is_open_for_writing,
+  io.Folder.list_names,
+  io.Folder.lock,
+  io.Folder.open,
+  io.Folder.read,
+  io.Folder.remove,
+  io.Folder.save,
+  io.Folder.save_with,
+  io.File.read_exact,
+  io.reader_or_stdin,
+  io.Reader.read_all,
+]
+
 // These are the only ways that files change, so no command can get around the rules below, or the
 // one on `store.change`.
 claim never uses files except [
@@ -139,6 +159,11 @@ fn list_shifts(folder: Path) {
 }
 
 fn run(folder: Path, command: Command) {
+  claim io.Folder.open_or_create.calls.size
+    + io.Folder.open_to_edit.calls.size
+    + io.Folder.open_to_read.calls.size
+    <= 1
+
   match command {
     :init => store.create(folder)
     :record(shift, log) => record(folder, shift, log?.path())

@@ -611,7 +611,7 @@ test "a manifest that has been emptied or zeroed isn't taken for an empty store"
   })
 }
 
-// Makes "current" a link to this folder, as `ln -sfn` does.
+// Makes "current" a link to this folder, in one step.
 fn point_link_at(target: Path) {
   scenarios.main_host().edit_disk(disk => {
     with Fs, Disk, FileInfo, FileControl = edit disk {
@@ -640,5 +640,51 @@ test "a link that's pointed at another store during a merge doesn't cost that st
 
     if operation == 100 { expect moved is none }  // So no operation was left out.
     expect run_command("t shifts").stdout == "sun sealed 2\n"
+  })
+}
+
+fn rename(from: Path, to: Path) {
+  scenarios.main_host().edit_disk(disk => {
+    with Fs = edit disk { expect Fs.rename(:path(from), :path(to)) is :done }
+  })
+}
+
+fn swap_stores() {
+  rename("s", "aside")
+  rename("t", "s")
+  rename("aside", "t")
+}
+
+// Expects the store in "s" to hold just what the model does.
+fn expect_store_matches(model: Model) {
+  expect output("shifts") == model.shift_list()
+  expect output("query 0 0 2 1 --need 3 --include-open")
+    == model.report((0, 0, 2, 1), 3, includes_open: true)
+}
+
+test "a command keeps to one store, even if another takes its name meanwhile" with scenarios {
+  set_time_limit(120s)
+  with_store(() => {
+    // The stores have shifts with the same names, in runs with the same ids.
+    var second = tiered_store(2)
+    rename("s", "t")
+    run_all(["init"])
+    var first = tiered_store(4)
+
+    action: Action = each(:record("tue", [(1, 1, 1)]), :seal("tue"), :discard("tue"), :merge)
+    operation = each(1..=100)
+    (result, swapped) =
+      sim.pause_at_file_operation(operation, 1m, () => command_for(action), _ => swap_stores())
+    if operation == 100 { expect swapped is none }  // So no operation was left out.
+    if swapped is none { return }
+
+    // It's as if the command had run just before the swap, or just after it.
+    expect result.exit_code == 0 and result.stderr == ""
+    has_changed_second = output("shifts") != second.shift_list()
+    printed = if has_changed_second { second.apply(action) } else { first.apply(action) }
+    if action is not :merge { expect result.stdout == printed }
+    expect_store_matches(second)
+    swap_stores()
+    expect_store_matches(first)
   })
 }
