@@ -20,6 +20,7 @@
 7. A damaged file gives me an error, and never a wrong total.
 8. Two shifts never share a number, so their passes never fall together.
 9. A run is durable before a manifest lists it, and an id that has been listed is never used again.
+10. A command keeps to the one folder that it opened, so it never harms another store.
 
 ## Other rules
 - X and Y run from -2147483648 to 2147483647, and PASS from 0 to 4294967295. `--need` is at least 1.
@@ -36,4 +37,6 @@
 - If the merge after a seal fails, the seal stands, and the command warns and exits with 0.
 - A query notices damage only in what it reads. A damaged sealed file can't be repaired, and blocks
   any merge that includes it.
+- STORE may be a link. If it's moved or pointed elsewhere during a command, the command finishes in
+  the folder where it began. A link in the place of a manifest or a run is refused.
 - `init` on a store keeps its passes. It refuses any other folder that has files in it.

@@ -73,6 +73,8 @@ file, and a query holds its rectangle's totals.
 - No command changes the sealed runs, except to add the run of the shift that it seals, or to put a
   merged run in the place of its inputs. Recording, sealing or discarding a shift leaves every other
   shift's entry as it was.
+- A command opens its store's folder once, and reaches the store's files only through that. So it
+  can't stray into another store that takes the same name.
 - Two shifts never share a number, and no run is written under an id that a manifest has listed.
 - A run is saved durably before a manifest lists it, and removed only after a manifest that doesn't
   list it was. A seal is confirmed only after a manifest that has it sealed was saved durably.
@@ -102,5 +104,5 @@ file, and a query holds its rectangle's totals.
 - Surviving a kill, a power cut or a failing disk at each file operation, in simulation. That takes
   in merges that leave an older file in place, files of several blocks, and the commands that come
   after. A script sends real kills at random moments.
-- Commands that run at the same time, and damaged files.
+- Commands that run at the same time, damaged files, and a store that's moved while it's in use.
 - That a store from an earlier build can still be read.

@@ -2,7 +2,7 @@
 // proved to make such a file, and the reader to give back its passes.
 import bytes
 import crc
-import io
+import io { Folder }
 import ./blocks
 import ./index { Block, Index }
 import ./passes { Pass, is_set }
@@ -26,11 +26,11 @@ pub spec fn are_on_disk(files: [RunFile]) -> Bool {
   every file in files { file.is_on_disk() }
 }
 
-pub spec fn RunFile.belongs_to(self, folder: Path, run: Run) -> Bool {
-  @run == run and @name == runs.path_of(folder, run.id).display() and @is_valid()
+pub spec fn RunFile.belongs_to(self, folder: Folder, run: Run) -> Bool {
+  @run == run and @name == folder.name_of(runs.file_name(run.id)) and @is_valid()
 }
 
-pub spec fn belong_to(files: [RunFile], folder: Path, listed: [Run]) -> Bool {
+pub spec fn belong_to(files: [RunFile], folder: Folder, listed: [Run]) -> Bool {
   files.size == listed.size and every i in 0..files.size { files[i].belongs_to(folder, listed[i]) }
 }
 

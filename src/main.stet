@@ -1,7 +1,6 @@
 // The command that drives the store.
 import cli
-import file_changes
-import io
+import io { Folder }
 import ./manifest
 import ./report
 import ./roller_log
@@ -13,18 +12,18 @@ import ./zorder { Cell, Rectangle }
 // The store's path may lead somewhere else at any moment. So a command opens the folder once, as
 // `run` claims, and reaches each of its files through that. Only a log is read by its path.
 claim never uses files except [
-  io.Folder.open_or_create,
-  io.Folder.open_to_edit,
-  io.Folder.open_to_read,
-  io.Folder.exists,
-  io.Folder.is_open_for_writing,
-  io.Folder.list_names,
-  io.Folder.lock,
-  io.Folder.open,
-  io.Folder.read,
-  io.Folder.remove,
-  io.Folder.save,
-  io.Folder.save_with,
+  Folder.open_or_create,
+  Folder.open_to_edit,
+  Folder.open_to_read,
+  Folder.exists,
+  Folder.is_open_for_writing,
+  Folder.list_names,
+  Folder.lock,
+  Folder.open,
+  Folder.read,
+  Folder.remove,
+  Folder.save,
+  Folder.save_with,
   io.File.read_exact,
   io.reader_or_stdin,
   io.Reader.read_all,
@@ -34,12 +33,13 @@ claim never uses files except [
 // one on `store.change`.
 claim never uses files except [
   files.read,
-  io.make_folders,
-  io.lock,
+  Folder.open_or_create,
+  Folder.open_to_edit,
+  Folder.lock,
   store.save,
   writing.write,
   runs.remove,
-  file_changes.remove_temps,
+  store.remove_unfinished,
 ]
 
 claim never uses store.save except [store.create, store.change]
@@ -72,7 +72,7 @@ claim before store.save(_, now) inside store.change, store.create {
 
 // A run is removed only once a manifest that doesn't list it is durable.
 claim before runs.remove(folder, id) {
-  last store.save(into, saved) returned _ and into == folder and not saved.lists(id)
+  last store.save(into, saved) returned _ and into.name == folder.name and not saved.lists(id)
 }
 
 // Keeps road roller passes in the folder STORE, and reports how well the ground is compacted.
@@ -104,7 +104,7 @@ fn is_one_word(name: Str) -> Bool {
   not name.is_empty() and name.char_list().all(c => not c.is_space() and not c.is_unsafe_to_print())
 }
 
-fn record(folder: Path, shift: Str, log: Path?) {
+fn record(folder: Folder, shift: Str, log: Path?) {
   passes = roller_log.parse(io.reader_or_stdin(log).read_all())
   given = passes.size
   recorded = store.record(folder, shift, passes)
@@ -114,7 +114,7 @@ fn record(folder: Path, shift: Str, log: Path?) {
   )
 }
 
-fn seal(folder: Path, shift: Str) {
+fn seal(folder: Folder, shift: Str) {
   claim before Console.print(_) { store.seal(folder, shift) returned _ }
 
   pass_count = store.seal(folder, shift)
@@ -125,12 +125,12 @@ fn seal(folder: Path, shift: Str) {
   store.merge_newest(folder) catch e { Log.line("roller: the files weren't merged: {e}") }
 }
 
-fn merge(folder: Path) {
+fn merge(folder: Folder) {
   run_count = store.merge_all(folder)
   Console.print(if run_count < 2 { "nothing to merge" } else { "merged {run_count} files" })
 }
 
-fn query(folder: Path, rectangle: Rectangle, options: Query) {
+fn query(folder: Folder, rectangle: Rectangle, options: Query) {
   // It prints the report on this query's survey, and nothing at all if the survey fails.
   claim if succeeds {
     last store.query(folder, rectangle, includes_open) returned survey
@@ -147,7 +147,7 @@ fn query(folder: Path, rectangle: Rectangle, options: Query) {
   }
 }
 
-fn list_shifts(folder: Path) {
+fn list_shifts(folder: Folder) {
   for name, shift in store.load(folder).shifts {
     state = match shift.state {
       :open(_) => "open"
@@ -158,21 +158,21 @@ fn list_shifts(folder: Path) {
   }
 }
 
-fn run(folder: Path, command: Command) {
-  claim io.Folder.open_or_create.calls.size
-    + io.Folder.open_to_edit.calls.size
-    + io.Folder.open_to_read.calls.size
-    <= 1
+fn run(path: Path, command: Command) {
+  // `open_or_create` calls `open_to_edit`, so it's counted too.
+  claim Folder.open_to_edit.calls.size + Folder.open_to_read.calls.size <= 1
 
   match command {
-    :init => store.create(folder)
-    :record(shift, log) => record(folder, shift, log?.path())
-    :seal(shift) => seal(folder, shift)
-    :discard(shift) => store.discard(folder, shift)
-    :query(x1, y1, x2, y2, options) =>
-      query(folder, Rectangle.between(Cell { x: x1, y: y1 }, Cell { x: x2, y: y2 }), options)
-    :merge => merge(folder)
-    :shifts => list_shifts(folder)
+    :init => store.create(Folder.open_or_create(path))
+    :record(shift, log) => record(store.open_to_edit(path), shift, log?.path())
+    :seal(shift) => seal(store.open_to_edit(path), shift)
+    :discard(shift) => store.discard(store.open_to_edit(path), shift)
+    :query(x1, y1, x2, y2, options) => {
+      rectangle = Rectangle.between(Cell { x: x1, y: y1 }, Cell { x: x2, y: y2 })
+      query(store.open_to_read(path), rectangle, options)
+    }
+    :merge => merge(store.open_to_edit(path))
+    :shifts => list_shifts(store.open_to_read(path))
   }
 }
 

@@ -86,10 +86,12 @@ test "a change removes the runs that it replaces or a kill left, and no other fi
     with scenarios {
   with_store(() => {
     write_file("s/000009.run", "left by a kill")
+    unfinished = "s/.000008.run.0123456789abcdef.saving~"
+    write_file(unfinished, "left by a kill")
     write_file("s/notes.txt", "mine")
     run_all(["record mon a.log", "record mon b.log"])
     expect scenarios.read_file_bytes("s/000001.run") is none
-    expect read_file("s/000009.run") is none
+    expect read_file("s/000009.run") is none and read_file(unfinished) is none
     expect read_file("s/notes.txt") == "mine"
   })
 }

@@ -1,6 +1,7 @@
 // Reads several runs as one set of passes, and decides when files should be merged.
 part proofs/merging
 
+import io { Folder }
 import ./layout { RunFile, are_on_disk, belong_to, have }
 import ./passes { Pass, is_set, union }
 import ./runs { Reader, Run }
@@ -53,7 +54,7 @@ pub proof fn stays_in_its_window(merger: Merger) {
 }
 
 // Merges those passes of the runs that lie in the window with all of the set `extra`.
-pub fn open(folder: Path, inputs: [Run], window: Window, take extra: List<Pass> = []) -> Merger {
+pub fn open(folder: Folder, inputs: [Run], window: Window, take extra: List<Pass> = []) -> Merger {
   claim if succeeds {
     result.given.is_empty() and result.window == window and result.extra == old extra
   }

@@ -1,5 +1,5 @@
 import system { FakeDisk }
-import ./helpers { write_run }
+import ./helpers { working_folder, write_run }
 import ./passes { into_set }
 import ./zorder { whole_grid }
 
@@ -23,7 +23,7 @@ test "a merge gives each pass once, in order, wherever the blocks end" (
     everything.extend(pairs)
   }
 
-  var merger = open(".", inputs, whole_grid, set_of(extra)), merged = List<Pass>()
+  var merger = open(working_folder(), inputs, whole_grid, set_of(extra)), merged = List<Pass>()
   while merger.next_batch() is some(batch) { merged.extend(batch) }
   expect merged == set_of(everything)
 }

@@ -3,7 +3,7 @@
 // that the caller keeps has the index's.
 import bytes
 import crc
-import io
+import io { Folder }
 import ./blocks
 import ./index { Index }
 import ./layout { RunFile, has_block }
@@ -25,9 +25,7 @@ Damaged is Shown {
   fn text(self) -> LogLine { "the file {@file} is damaged or missing" }
 }
 
-fn file_name(id: Size) -> Text { "{id.zero_pad(6)}.run" }
-
-pub fn path_of(folder: Path, id: Size) -> Path { "{folder}/{file_name(id)}" }
+pub fn file_name(id: Size) -> Text { "{id.zero_pad(6)}.run" }
 
 // Returns none for a file that isn't a run.
 pub fn id_of(name: Str) -> Size? {
@@ -36,7 +34,7 @@ pub fn id_of(name: Str) -> Size? {
   if file_name(id) == name { id } else { none }
 }
 
-pub fn remove(folder: Path, id: Size) { io.remove(path_of(folder, id)) }
+pub fn remove(folder: Folder, id: Size) { folder.remove(file_name(id)) }
 
 // Reads those passes of a run that lie in a window. It goes on working if the file is removed.
 pub type Reader {
@@ -72,24 +70,27 @@ pub proof fn gives_its_window(reader: Reader, stored: RunFile) {
   claim if reader.is_finished() { reader.given == within(reader.window, stored.passes()) }
 }
 
-pub fn open(folder: Path, run: Run, window: Window = whole_grid) -> Reader {
+pub fn open(folder: Folder, run: Run, window: Window = whole_grid) -> Reader {
   claim never uses files except [files.read]
   claim if succeeds { result.window == window and result.given.is_empty() }
   claim every stored: RunFile {
-    if io.open returned _ and stored.belongs_to(folder, run) and stored.is_on_disk() {
+    if Folder.open returned _ and stored.belongs_to(folder, run) and stored.is_on_disk() {
       not fails Damaged and (fails or result.follows(stored))
     }
   }
 
-  path = path_of(folder, run.id)
-  file = io.open(path) catch io.Error { reason: :missing, .. } { fail Damaged { file: "{path}" } }
+  name = file_name(run.id)
+  file = folder.open(name) catch io.Error { reason: :missing, .. } {
+    fail Damaged { file: folder.name_of(name) }
+  }
+
   encoded = read_checked(file, run.index_offset, run.index_size, run.index_checksum)
   index = bytes.try_decode<Index>(encoded) else fail Damaged { file: file.name }
   Reader { file, index, window }
 }
 
 // Reads all of a run, and fails if it's damaged.
-pub fn verify(folder: Path, run: Run) {
+pub fn verify(folder: Folder, run: Run) {
   var reader = open(folder, run)
   while reader.next_batch() is not none {}
 }

@@ -1,5 +1,5 @@
 import system { FakeDisk }
-import ./helpers { write_run }
+import ./helpers { working_folder, write_run }
 import ./index { Block }
 import ./passes { into_set }
 import ./zorder { Cell, Rectangle, cell_at }
@@ -16,7 +16,7 @@ fn read_all(edit reader: Reader) -> List<Pass> {
 }
 
 fn read_whole(run: Run) -> List<Pass> {
-  var reader = open(".", run)
+  var reader = open(working_folder(), run)
   read_all(edit reader)
 }
 
@@ -42,13 +42,13 @@ test "a window gives exactly the passes in its rectangle" (
   set = into_set(spots.map(((x, y, number)) => Pass { key: Cell { x, y }.key(), shift: 0, number }))
   (x1, y1, x2, y2) = corners
   rectangle = Rectangle.between(Cell { x: x1, y: y1 }, Cell { x: x2, y: y2 })
-  var reader = open(".", write_run(1, block_size, set), rectangle.window())
+  var reader = open(working_folder(), write_run(1, block_size, set), rectangle.window())
   expect read_all(edit reader) == set.filter(pass => rectangle.has(cell_at(pass.key)))
 }
 
 test "four cells in the middle take four blocks, though half the keys lie between them" {
   middle = Rectangle.between(Cell { x: 31, y: 31 }, Cell { x: 32, y: 32 })
-  var reader = open(".", write_run(1, 16, square(64)), middle.window())
+  var reader = open(working_folder(), write_run(1, 16, square(64)), middle.window())
   expect read_all(edit reader).size == 4
   expect reader.blocks_read == 4 and reader.block_count() == 256
 }
@@ -75,10 +75,11 @@ test "another run's file is noticed" {
 expect id_of("000012.run") == 12 and id_of("1234567.run") == 1_234_567
 expect ["12.run", "+00012.run", "000012.run.bak", "manifest"].all(name => id_of(name) is none)
 
-// The proofs name a run's file by `path_of` too, so they wouldn't notice two runs that shared one.
+// The proofs name a run's file by `file_name` too, so they wouldn't notice two runs that shared
+// one.
 test "each run has a file name of its own" (id: Size) {
   expect id_of(file_name(id)) == id
-  expect "{path_of("s", id)}" == "s/{file_name(id)}"
+  expect Folder.open_or_create("s").name_of(file_name(id)) == "s/{file_name(id)}"
 }
 
 test "bytes that match their checksum, but aren't an index or a block, are damage" {

@@ -3,9 +3,11 @@
 // Every change writes its new runs, then saves the manifest, and only then removes the old runs.
 // The save is atomic, so a kill leaves the store as it was before or after, and at worst some
 // unlisted files, which the next change removes.
-import file_changes
+//
+// The functions take an open folder, which stays the same one even if it's renamed, or a link to it
+// is changed.
 import file_trees
-import io
+import io { Folder }
 import ./layout { RunFile, are_on_disk, belong_to, have }
 import ./manifest as manifests {
   Manifest, Shift, adds_no_run_but, keeps_other_shifts, keeps_sealed_shifts,
@@ -16,6 +18,8 @@ import ./runs { Damaged, Run }
 import ./totals { Totals }
 import ./writing { Written }
 import ./zorder { Rectangle, cell_at, whole_grid }
+
+const manifest_name = "manifest"
 
 pub type FolderError = not_a_store(Text) | not_empty(Text)
 
@@ -28,20 +32,33 @@ FolderError is Shown {
   }
 }
 
+pub fn open_to_edit(path: Path) -> Folder {
+  Folder.open_to_edit(path) catch io.Error { reason: :missing, .. } {
+    fail FolderError.not_a_store("{path}")
+  }
+}
+
+pub fn open_to_read(path: Path) -> Folder {
+  Folder.open_to_read(path) catch io.Error { reason: :missing, .. } {
+    fail FolderError.not_a_store("{path}")
+  }
+}
+
 // Makes an empty store. One that's there already keeps its passes.
-pub fn create(folder: Path) {
+pub fn create(folder: Folder) {
   claim before save(_, now) {
     (last load returned was and identical(now, was))
-      or (last io.exists returned false and now.shifts.is_empty() and now.sealed_runs.is_empty())
+      or (last Folder.exists returned false
+        and now.shifts.is_empty()
+        and now.sealed_runs.is_empty())
   }
 
-  io.make_folders(folder)
-  _lock = io.lock("{folder}/")
-  if io.exists(manifest_path(folder)) { return save(folder, load(folder)) }
+  _lock = folder.lock()
+  if folder.exists(manifest_name) { return save(folder, load(folder)) }
 
   // If these were runs that had lost their manifest, a new one would have them all removed.
-  if not io.list_names(folder).all(name => file_trees.is_unfinished(name)) {
-    fail FolderError.not_empty("{folder}")
+  if not folder.list_names().all(name => file_trees.is_unfinished(name)) {
+    fail FolderError.not_empty(folder.name)
   }
 
   save(folder, Manifest.new())
@@ -50,11 +67,11 @@ pub fn create(folder: Path) {
 pub data Recorded { new_count: Size, shift_count: Size }
 
 // Adds all of these passes to an open or new shift, or else none of them.
-pub fn record(folder: Path, shift: Str, take log: List<Pass>) -> Recorded {
+pub fn record(folder: Folder, shift: Str, take log: List<Pass>) -> Recorded {
   // What's merged is the shift's earlier run, and the log's passes under the shift's number.
   claim before write_merged(into, _, inputs, extra) {
     last load returned was
-      and into == folder
+      and into.name == folder.name
       and inputs == (if was.open_run(shift) is some(run) { [run] } else { [] })
       and every pass: Pass {
         extra.has(pass) == (pass.shift == was.number_for(shift) and is_in_log(pass, old log))
@@ -93,9 +110,9 @@ spec fn is_in_log(pass: Pass, log: [Pass]) -> Bool {
 }
 
 // Makes a shift final, and returns how many passes it has. It's durable when this returns.
-pub fn seal(folder: Path, shift: Str) -> Size {
+pub fn seal(folder: Folder, shift: Str) -> Size {
   claim if succeeds {
-    last save(into, saved) returned _ and into == folder and saved.is_sealed(shift)
+    last save(into, saved) returned _ and into.name == folder.name and saved.is_sealed(shift)
   }
 
   claim before save(_, now) {
@@ -113,7 +130,7 @@ pub fn seal(folder: Path, shift: Str) -> Size {
 }
 
 // Forgets an open shift and its passes.
-pub fn discard(folder: Path, shift: Str) {
+pub fn discard(folder: Folder, shift: Str) {
   claim if succeeds {
     last load returned was
       and last save(_, now) returned _
@@ -125,7 +142,7 @@ pub fn discard(folder: Path, shift: Str) {
 }
 
 // Merges all the sealed runs into one, and returns how many there were.
-pub fn merge_all(folder: Path) -> Size {
+pub fn merge_all(folder: Folder) -> Size {
   var run_count = 0
   change(folder, (edit manifest) => {
     run_count = manifest.sealed_runs.size
@@ -136,14 +153,14 @@ pub fn merge_all(folder: Path) -> Size {
 }
 
 // Merges just enough of the newest sealed runs to keep their number small.
-pub fn merge_newest(folder: Path) {
+pub fn merge_newest(folder: Folder) {
   change(folder, (edit manifest) => {
     sizes = manifest.sealed_runs.map(run => run.pass_count)
     merge_from(folder, edit manifest, merging.settled_count(sizes))
   })
 }
 
-fn merge_from(folder: Path, edit manifest: Manifest, from: Size) {
+fn merge_from(folder: Folder, edit manifest: Manifest, from: Size) {
   inputs = manifest.sealed_runs[from..]
   if inputs.size < 2 { return }
   merged = write_merged(folder, manifest, inputs).run
@@ -169,9 +186,9 @@ pub spec fn Survey.counts(self, stored: [RunFile]) -> Bool {
 
 // Counts the passes of each cell in a rectangle, as the store stood at one moment. It takes no
 // lock, so it neither waits for a change nor holds one up.
-pub fn query(folder: Path, rectangle: Rectangle, includes_open: Bool) -> Survey {
+pub fn query(folder: Folder, rectangle: Rectangle, includes_open: Bool) -> Survey {
   claim never uses files except [files.read]
-  claim before load(from) { from == folder }
+  claim before load(from) { from.name == folder.name }
   claim before runs.open(_, _, window) { window == rectangle.window() }
   claim if succeeds { result.rectangle == rectangle }
 
@@ -251,19 +268,18 @@ fn survey(edit merger: Merger, rectangle: Rectangle, shifts_left_out: Size) -> S
   }
 }
 
-pub fn load(folder: Path) -> Manifest {
+pub fn load(folder: Folder) -> Manifest {
   claim if succeeds {
-    any io.read(from, _) returned saved {
-      from == manifest_path(folder) and manifests.decode(saved) == result
+    any Folder.read(from, name, _) returned saved {
+      from.name == folder.name and name == manifest_name and manifests.decode(saved) == result
     }
   }
 
-  path = manifest_path(folder)
-  saved = io.read(path) catch io.Error { reason: :missing, .. } {
-    fail FolderError.not_a_store("{folder}")
+  saved = folder.read(manifest_name) catch io.Error { reason: :missing, .. } {
+    fail FolderError.not_a_store(folder.name)
   }
 
-  manifests.decode(saved) else fail Damaged { file: "{path}" }
+  manifests.decode(saved) else fail Damaged { file: folder.name_of(manifest_name) }
 }
 
 // Whether the sealed passes have changed in one of the only two ways that they may.
@@ -294,24 +310,21 @@ spec fn only_merges(was: Manifest, now: Manifest) -> Bool {
 }
 
 // Whether each run that `now` lists was listed already, or has been written in full to this folder.
-pub spec fn lists_only_durable_runs(folder: Path, was: Manifest, now: Manifest) -> Bool {
+pub spec fn lists_only_durable_runs(folder: Folder, was: Manifest, now: Manifest) -> Bool {
   adds_no_run_but(none, was, now)
     or (last write_merged(into) returned written
-      and into == folder
+      and into.name == folder.name
       and adds_no_run_but(written.run, was, now))
 }
 
 // Every change to a store goes through here, one at a time. It saves even a manifest that hasn't
 // changed, since whoever wrote that one may have been killed before it was durable.
-fn change<E>(folder: Path, update: fn(edit Manifest) fails E) {
+fn change<E>(folder: Folder, update: fn(edit Manifest) fails E) {
   claim before save(_, now) {
     last load returned was and keeps_sealed_shifts(was, now) and now.is_balanced()
   }
 
-  _lock = io.lock("{folder}/") catch io.Error { reason: :missing, .. } {
-    fail FolderError.not_a_store("{folder}")
-  }
-
+  _lock = folder.lock()
   was = load(folder)
   var now = copy was
   update(edit now)
@@ -326,29 +339,29 @@ fn change<E>(folder: Path, update: fn(edit Manifest) fails E) {
   remove_unlisted(folder, now) catch e { Log.line("roller: old files were left for later: {e}") }
 }
 
-fn save(folder: Path, manifest: Manifest) {
-  claim before io.save(path, contents, durable) {
-    path == manifest_path(folder) and contents == manifest.encode() and durable
+fn save(folder: Folder, manifest: Manifest) {
+  claim before Folder.save(into, name, contents, _, durable) {
+    into.name == folder.name and name == manifest_name and contents == manifest.encode() and durable
   }
 
-  claim if succeeds { io.save returned _ }
-  claim never uses files except [io.save]
+  claim if succeeds { Folder.save returned _ }
+  claim never uses files except [Folder.save]
 
-  io.save(manifest_path(folder), manifest.encode())
+  folder.save(manifest_name, manifest.encode())
 }
-
-fn manifest_path(folder: Path) -> Path { "{folder}/manifest" }
 
 // Writes the manifest's next run, in place of any file that a killed change left under that id.
 fn write_merged(
-  folder: Path,
+  folder: Folder,
   manifest: Manifest,
   inputs: [Run],
   take extra: List<Pass> = [],
 ) -> Written {
   // The file is durable when this returns.
   claim if succeeds {
-    last writing.write(into) returned written and into == folder and written.run == result.run
+    last writing.write(into) returned written
+      and into.name == folder.name
+      and written.run == result.run
   }
 
   claim if succeeds {
@@ -382,10 +395,22 @@ fn write_merged(
   written
 }
 
-fn remove_unlisted(folder: Path, manifest: Manifest) {
-  for name in io.list_names(folder) {
+fn remove_unlisted(folder: Folder, manifest: Manifest) {
+  for name in folder.list_names() {
     if runs.id_of(name) is some(id) and not manifest.lists(id) { runs.remove(folder, id) }
   }
 
-  _ = file_changes.remove_temps(folder)
+  remove_unfinished(folder)
+}
+
+// Removes what killed saves have left.
+fn remove_unfinished(folder: Folder) {
+  claim before Folder.remove(_, name, _) { file_trees.is_unfinished(name) }
+  claim never uses files except [files.read, Folder.remove]
+
+  for name in folder.list_names() {
+    if file_trees.is_unfinished(name) and folder.is_open_for_writing(name) != true {
+      folder.remove(name)
+    }
+  }
 }

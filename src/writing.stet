@@ -1,7 +1,7 @@
 // Writes a run's file.
 import bytes
 import crc
-import io
+import io { Folder }
 import ./blocks
 import ./index { Block, Index }
 import ./layout { RunFile, are_on_disk, has_blocks }
@@ -16,7 +16,7 @@ pub type Written { pub readonly run: Run, pub readonly file: ProofOnly<RunFile> 
 
 // Writes all that the merger gives as one run. `block_size` counts passes.
 pub fn write(
-  folder: Path,
+  folder: Folder,
   id: Size,
   edit merger: Merger,
   block_size: Size = usual_block_size,
@@ -25,9 +25,12 @@ pub fn write(
   proved require merger.given.is_empty()
 
   // The file is durable when this returns.
-  claim before io.save_with(path, durable, _) { path == runs.path_of(folder, id) and durable }
-  claim if succeeds { io.save_with returned _ }
-  claim never uses files except [files.read, io.save_with]
+  claim before Folder.save_with(into, name, _, durable, _) {
+    into.name == folder.name and name == runs.file_name(id) and durable
+  }
+
+  claim if succeeds { Folder.save_with returned _ }
+  claim never uses files except [files.read, Folder.save_with]
 
   claim if succeeds {
     result.run.id == id
@@ -41,15 +44,18 @@ pub fn write(
     if succeeds and (old merger).follows(stored) and are_on_disk(stored) { merger.follows(stored) }
   }
 
-  path = runs.path_of(folder, id)
+  name = runs.file_name(id)
   var written: Written? = none
-  io.save_with(path, output => written = send_run(id, path, edit merger, block_size, output))
+  folder.save_with(name, output => {
+    written = send_run(id, folder.name_of(name), edit merger, block_size, output)
+  })
+
   written else panic("a save that succeeds has called its closure")
 }
 
 fn send_run(
   id: Size,
-  path: Path,
+  name: Str,
   edit merger: Merger,
   block_size: Size,
   output: fn([u8]) fails io.Error,
@@ -57,7 +63,7 @@ fn send_run(
   claim if succeeds and old merger.given.is_empty() {
     result.run.id == id
       and result.file.run == result.run
-      and result.file.name == path.display()
+      and result.file.name == name
       and result.file.is_valid()
       and result.file.passes() == merger.given
       and merger.is_finished()
@@ -79,7 +85,7 @@ fn send_run(
     writer.add_all(batch, block_size, output)
   }
 
-  writer.finish(id, path, output)
+  writer.finish(id, name, output)
 }
 
 type Writer {
@@ -136,11 +142,11 @@ fn Writer.finish_block(edit self, output: fn([u8]) fails io.Error) {
 }
 
 // Sends the last block and the index.
-fn Writer.finish(edit self, id: Size, path: Path, output: fn([u8]) fails io.Error) -> Written {
+fn Writer.finish(edit self, id: Size, name: Str, output: fn([u8]) fails io.Error) -> Written {
   claim if succeeds {
     result.run.id == id
       and result.file.run == result.run
-      and result.file.name == path.display()
+      and result.file.name == name
       and result.file.is_valid()
       and result.file.passes() == (old self).passes()
   }
@@ -161,10 +167,7 @@ fn Writer.finish(edit self, id: Size, path: Path, output: fn([u8]) fails io.Erro
     index_checksum: crc.crc32c(0, encoded),
   }
 
-  Written {
-    run,
-    file: proof_only(RunFile { run, name: path.display(), contents, index, blocks: @done }),
-  }
+  Written { run, file: proof_only(RunFile { run, name, contents, index, blocks: @done }) }
 }
 
 // The proofs take `sent` for what the file holds, so nothing else may call `output`.
