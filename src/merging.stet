@@ -136,13 +136,18 @@ pub fn Merger.next_batch(edit self) -> List<Pass>? {
 
 // Takes every source's waiting passes up to and including `limit`, and returns them as one set.
 fn take_up_to(edit sources: [Source], limit: Pass) -> List<Pass> {
+  proved require sources.size > 0
   claim are_after_taking(sources, old sources, limit) and is_all_up_to(result, old sources, limit)
   claim if are_sets(old sources) { is_set(result) }
+  decreases sources.size
 
-  // Later runs are smaller, so starting with them copies the least.
-  var batch = List<Pass>()
-  for edit source in reverse sources { source.move_up_to(limit, edit batch) }
-  batch
+  if sources.size == 1 { return sources[0].take_up_to(limit) }
+
+  // By halves, each pass is copied about log2(n) times for n sources.
+  middle = sources.size / 2
+  left = take_up_to(edit sources[..middle], limit)
+  right = take_up_to(edit sources[middle..], limit)
+  if left.is_empty() { right } else if right.is_empty() { left } else { union(left, right) }
 }
 
 // Takes the runs' sizes, oldest first, and returns how many to leave alone. The rest should become

@@ -1,6 +1,6 @@
 // One input of a merge: a run that's read a block at a time, or a set that's already in memory.
 import ./layout { RunFile }
-import ./passes { Pass, is_set, union }
+import ./passes { Pass, is_set }
 import ./runs { Reader }
 import ./zorder { Window }
 
@@ -92,17 +92,14 @@ pub spec fn Source.is_after_taking(self, earlier: Source, limit: Pass) -> Bool {
     }
 }
 
-// Takes the waiting passes up to and including `limit`, and adds them to the set `merged`.
-pub fn Source.move_up_to(edit self, limit: Pass, edit merged: List<Pass>) {
-  claim @is_after_taking(old self, limit)
-  claim every pass: Pass {
-    merged.has(pass) == ((old merged).has(pass) or (old self).waiting_up_to(limit).has(pass))
-  }
-
-  claim if is_set(@seen()) and is_set(old merged) { is_set(merged) }
+// Takes the waiting passes up to and including `limit`.
+pub fn Source.take_up_to(edit self, limit: Pass) -> List<Pass> {
+  claim @is_after_taking(old self, limit) and result == (old self).waiting_up_to(limit)
+  claim if is_set(@seen()) { is_set(result) }
 
   count = @waiting().partition_point(pass => pass <= limit)
-  if count > 0 { merged = union(merged, @waiting()[..count]) }
-  @taken = proof_only(@taken + @waiting()[..count])
+  passes = copy @waiting()[..count]
+  @taken = proof_only(@taken + passes)
   @position += count
+  passes
 }
