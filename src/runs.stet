@@ -34,7 +34,12 @@ pub fn id_of(name: Str) -> Size? {
   if file_name(id) == name { id } else { none }
 }
 
-pub fn remove(folder: Folder, id: Size) { folder.remove(file_name(id)) }
+pub fn remove(folder: Folder, id: Size) {
+  claim before Folder.remove(_, name, _) { name == file_name(id) }
+  claim never uses files except [Folder.remove]
+
+  folder.remove(file_name(id))
+}
 
 // Reads those passes of a run that lie in a window. It goes on working if the file is removed.
 pub type Reader {
