@@ -8,6 +8,16 @@
   shifts is taken for two shifts' work.
 - **Do unsealed passes count?** SPEC.md leaves their fate to the builder. Here they're kept on disk,
   but a report leaves them out unless it's asked, since they may still be discarded.
+- **Should names that look alike be one shift?** Here names are compared byte for byte. So `Mon`, or
+  `mon` with an invisible character in it, is a new shift beside a sealed `mon`, and a log that's
+  sent again under it counts twice. Refusing such names would stop that, and some honest names too.
+- **What if an older manifest is put back in a store?** Here it's believed, if its runs are still
+  there. Later seals vanish with no warning, and the next change removes their files, since they look
+  like what a kill leaves. Moving such files aside would keep them, at a cost in disk space.
+- **Should there be a way past a damaged sealed file?** Here there's none. Once a merge needs it,
+  each later seal warns, takes longer and adds a file. The alternative is to merge the files after it.
+- **Should a log have an end mark?** One that's cut short just after a newline looks whole here, and
+  once it's sealed the rest can't be added to that shift. Its ground is then reported as short.
 
 ## Rules that must always hold
 1. A report never misses a cell of my rectangle, even on an edge or a corner, and has none from
@@ -31,6 +41,8 @@
   can't be sealed or discarded.
 - A query's corners may come in any order. It exits with 0 even if cells are short, and its last line
   says how many open shifts it left out.
+- A query opens all its files at once, and each open shift has one. So `--include-open` fails with
+  exit code 4 if there are more open shifts than the system lets a program have files open.
 - A seal reads its shift's file first, and refuses if it's damaged.
 - A change whose command failed or was killed before it printed may show in `shifts` or a query, and
   yet be undone by a power cut. Running the command again makes it last.

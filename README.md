@@ -105,4 +105,5 @@ file, and a query holds its rectangle's totals.
   in merges that leave an older file in place, files of several blocks, and the commands that come
   after. A script sends real kills at random moments.
 - Commands that run at the same time, damaged files, and a store that's moved while it's in use.
+- That a query stays quick when it reads hundreds of files.
 - That a store from an earlier build can still be read.
