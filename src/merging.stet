@@ -67,6 +67,7 @@ pub fn open(folder: Folder, inputs: [Run], window: Window, take extra: List<Pass
 
   var sources = List<Source>()
   for at, run in inputs {
+    // Each source so far is at the start of its own run's file.
     invariant every source in sources { source.taken.is_empty() and source.window() == window }
     invariant every stored: List<RunFile> {
       if belong_to(stored, folder, inputs) and are_on_disk(stored) {
