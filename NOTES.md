@@ -1,23 +1,11 @@
 # Notes
 
 ## Open questions
-- **What makes two reports the same pass?** SPEC.md says that no pass counts twice, but gives a pass
-  no identity. Here each run of a roller has a number, and a pass is its shift, its number and its
-  cell. So a log can be sent again, whole or in part, and changes nothing. Two rollers in one shift
-  need different numbers, or the cells that they share count too few. One log filed under two
-  shifts is taken for two shifts' work.
-- **Do unsealed passes count?** SPEC.md leaves their fate to the builder. Here they're kept on disk,
-  but a report leaves them out unless it's asked, since they may still be discarded.
-- **Should names that look alike be one shift?** Here names are compared byte for byte. So `Mon`, or
-  `mon` with an invisible character in it, is a new shift beside a sealed `mon`, and a log that's
-  sent again under it counts twice. Refusing such names would stop that, and some honest names too.
-- **What if an older manifest is put back in a store?** Here it's believed, if its runs are still
-  there. Later seals vanish with no warning, and the next change removes their files, since they look
-  like what a kill leaves. Moving such files aside would keep them, at a cost in disk space.
-- **Should there be a way past a damaged sealed file?** Here there's none. Once a merge needs it,
-  each later seal warns, takes longer and adds a file. The alternative is to merge the files after it.
-- **Should a log have an end mark?** One that's cut short just after a newline looks whole here, and
-  once it's sealed the rest can't be added to that shift. Its ground is then reported as short.
+- **Does a hole's rim need rolling where it lies inside another hole?** TICKET.md takes away the
+  cells "inside any hole and not on its edge". Here each hole is judged alone, so such a cell is
+  taken away. Two holes that only share an edge leave that edge in the area.
+- **Do a hole's corners count toward the limit of 1000000?** Here they do: it's for any two corners
+  in the file, even of a hole that misses every outline.
 
 ## Rules that must always hold
 1. A report never misses a cell of my rectangle, even on an edge or a corner, and has none from
@@ -31,10 +19,30 @@
 8. Two shifts never share a number, so their passes never fall together.
 9. A run is durable before a manifest lists it, and an id that has been listed is never used again.
 10. A command keeps to the one folder that it opened, so it never harms another store.
+11. A check judges every cell of my area exactly once, edges and corners included, and no other
+    cell. Each has the total that a query gives it.
+12. A check sees the area and the passes as they stood at one moment, and jumps over the stretches
+    of keys that lie outside the area.
+13. Every short cell is in exactly one patch, and no finished cell is in any.
+14. A kill during any command leaves each area whole, old or new, and every sealed shift intact.
+    Once an area's line is printed, it survives a kill.
+15. No area command changes any pass or shift.
+16. Saving an area, a summary and patches never go through unrolled ground cell by cell.
 
 ## Other rules
+- A pass is its shift, its number and its cell. So two rollers in one shift need different numbers,
+  or the cells that they share count too few, and one log filed under two shifts counts twice.
+- Unsealed passes are kept on disk, but a report leaves them out unless it's asked.
+- Names are compared byte for byte. `Mon`, or `mon` with an invisible character in it, isn't `mon`.
+- An older manifest that's put back is believed, if its files are still there. Later seals and areas
+  vanish with no warning, and the next change removes their files.
+- There's no way past a damaged sealed file. It can't be repaired, and once a merge needs it, each
+  later seal warns, takes longer and adds a file.
+- A log has no end mark, so one that's cut short just after a newline is taken as whole. So is an
+  area's file.
+- Every number is printed in plain digits.
 - X and Y run from -2147483648 to 2147483647, and PASS from 0 to 4294967295. `--need` is at least 1.
-- A shift's name is one word, with no control characters.
+- A shift's or an area's name is one word, with no control characters. The two may share a name.
 - A log may have blank lines and `#` comments. Its last line has to end with a newline, since a line
   that was cut short could read as another pass.
 - An empty log opens a shift with no passes, which can be sealed. A shift that was never recorded
@@ -47,8 +55,10 @@
 - A change whose command failed or was killed before it printed may show in `shifts` or a query, and
   yet be undone by a power cut. Running the command again makes it last.
 - If the merge after a seal fails, the seal stands, and the command warns and exits with 0.
-- A query notices damage only in what it reads. A damaged sealed file can't be repaired, and blocks
-  any merge that includes it.
+- A query or a check notices damage only in what it reads.
+- A damaged area gives exit code 3 from `areas` and from its own `check`, and stops nothing else.
+  It can be saved again or forgotten.
+- An area that's forgotten and then saved again goes to the end of the list.
 - STORE may be a link. If it's moved or pointed elsewhere during a command, the command finishes in
-  the folder where it began. A link in the place of a manifest or a run is refused.
-- `init` on a store keeps its passes. It refuses any other folder that has files in it.
+  the folder where it began. A link in the place of one of the store's files is refused.
+- `init` on a store keeps its passes and areas. It refuses any other folder that has files in it.

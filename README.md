@@ -47,6 +47,10 @@ were read.
 The exit code is 1 for a refusal, 2 for a bad command line, 3 for a damaged store, 4 if a file can't
 be read or written, and 101 for lost output or a failed internal check.
 
+Copy and restore a backup only as a whole folder, and while no command is changing the store. Never
+put back single files: an older manifest is believed, and the next change removes the files that it
+doesn't list.
+
 ## How it works
 A store is some run files that never change, and a manifest that lists them. A run has passes in
 Z-order, in checksummed blocks of 1,024, and an index of the blocks. A query works out the next key
