@@ -6,6 +6,7 @@ import ./report
 import ./roller_log
 import ./runs
 import ./store
+import ./wording
 import ./writing
 import ./zorder { Cell, Rectangle }
 
@@ -118,7 +119,7 @@ fn seal(folder: Folder, shift: Str) {
   claim before Console.print(_) { store.seal(folder, shift) returned _ }
 
   pass_count = store.seal(folder, shift)
-  Console.print("{shift}: sealed with {pass_count.with_noun("pass", "passes")}")
+  Console.print("{shift}: sealed with {wording.counted(pass_count, "pass", "passes")}")
   _ = Stdout.flush()
 
   // The seal stands whatever becomes of this.

@@ -110,6 +110,15 @@ test "a sealed shift is final" with scenarios {
   })
 }
 
+test "large numbers are printed in plain digits" with scenarios {
+  with_store(() => {
+    _ = output("record mon", log_text(sweep((1, 1, 347, 10), [1])))
+    expect output("seal mon") == "mon: sealed with 3470 passes\n"
+    expect output("query 1 1 347 10 --need 1000 --show summary")
+      == "3470 of 3470 cells short of 1000 passes\n"
+  })
+}
+
 test "a damaged shift isn't sealed, and can be recorded again" with scenarios {
   with_store(() => {
     run_all(["record mon a.log"])

@@ -10,6 +10,10 @@ data Shift { passes: Set<Line> = Set(), is_sealed: Bool = false }
 
 pub data Model { shifts: Map<Text, Shift> = Map() }
 
+fn plural(n: Int, one: Str, many: Str) -> Text {
+  if n == 1 { "1 {one}" } else { "{n} {many}" }
+}
+
 // Returns what the command should print, or none if it should be refused.
 pub fn Model.apply(edit self, action: Action) -> Text? {
   match action {
@@ -24,7 +28,7 @@ pub fn Model.apply(edit self, action: Action) -> Text? {
     :seal(name) => {
       edit shift = @shifts.get(name) else return none
       shift.is_sealed = true
-      "{name}: sealed with {shift.passes.size.with_noun("pass", "passes")}\n"
+      "{name}: sealed with {plural(shift.passes.size, "pass", "passes")}\n"
     }
     :discard(name) => {
       if (try @shifts.get(name)).is_sealed { return none }
@@ -75,10 +79,10 @@ pub fn Model.reports(self, corners: Corners, need: Int, includes_open: Bool) -> 
     map.add("\n")
   }
 
-  var summary = "{short_count} of {area} cells short of {need.with_noun("pass", "passes")}"
+  var summary = "{short_count} of {area} cells short of {plural(need, "pass", "passes")}"
   open_count = @shifts.count((_, shift) => not shift.is_sealed)
   if not includes_open and open_count > 0 {
-    summary.add(", not counting {open_count.with_noun("open shift", "open shifts")}")
+    summary.add(", not counting {plural(open_count, "open shift", "open shifts")}")
   }
 
   [

@@ -5,6 +5,7 @@ import io
 import ./plan as plans { Plan }
 import ./store { Survey }
 import ./totals { Total, count_in }
+import ./wording
 import ./zorder { Cell, Rectangle, cell_at }
 
 pub type Need = Int where it >= 1
@@ -95,9 +96,11 @@ fn summary(survey: Survey, need: Need) -> Text {
 
   area = survey.rectangle.area()
   var line =
-    "{count_short(survey, need)} of {area} cells short of {need.with_noun("pass", "passes")}"
+    "{count_short(survey, need)} of {area} cells short of {wording.counted(need, "pass", "passes")}"
   if survey.shifts_left_out > 0 {
-    line.add(", not counting {survey.shifts_left_out.with_noun("open shift", "open shifts")}")
+    line.add(
+      ", not counting {wording.counted(survey.shifts_left_out, "open shift", "open shifts")}"
+    )
   }
 
   line

@@ -79,7 +79,7 @@ spec fn summary_line(survey: Survey, need: Int) -> [u8] {
 }
 
 spec fn counted(n: Int, one: [u8], many: [u8]) -> [u8] {
-  decimal_with_commas(n) + " " + if n == 1 { one } else { many }
+  signed_decimal(n) + " " + if n == 1 { one } else { many }
 }
 
 // This looks at every cell of the rectangle, whether or not a roller has been there.
