@@ -1,3 +1,5 @@
+import ./zorder { Cell }
+
 fn pass_at(x: i32, y: i32, number: u32) -> Pass {
   Pass { key: Cell { x, y }.key(), shift: 0, number }
 }
