@@ -1,0 +1,49 @@
+// Where the edges of a shape's rings lie in each row. The arithmetic is exact.
+import ./zorder { Cell }
+
+// `direction` is 1 if the ring goes up along it, and otherwise -1.
+pub data Edge { top: Cell, bottom: Cell, direction: Int, ring: Size } where top.y >= bottom.y
+
+pub fn Edge.between(from: Cell, to: Cell, ring: Size) -> Edge {
+  if to.y > from.y {
+    Edge { top: to, bottom: from, direction: 1, ring }
+  } else {
+    Edge { top: from, bottom: to, direction: -1, ring }
+  }
+}
+
+// The cells from `start` up to `end` are on the edge, if there are any. `turn` is what the edge
+// adds to the ring's winding round the cells from `end` on.
+pub data Crossing { start: Int, end: Int, turn: Int }
+
+pub fn Edge.crossing(self, y: Int) -> Crossing {
+  require @bottom.y <= y <= @top.y
+
+  if @rise() == 0 {
+    return Crossing { start: min(@top.x, @bottom.x), end: Int(max(@top.x, @bottom.x)) + 1, turn: 0 }
+  }
+
+  // Leaving out each edge's bottom row counts a corner once if the ring goes on through its row.
+  turn = if y > @bottom.y { @direction } else { 0 }
+  offset = @run() * (y - @bottom.y)
+  x = @bottom.x + offset.floor_div(@rise())
+  Crossing { start: if offset.floor_mod(@rise()) == 0 { x } else { x + 1 }, end: x + 1, turn }
+}
+
+// Returns the lowest row down to which the crossing stays as it is in row `y`.
+pub fn Edge.last_alike_row(self, y: Int) -> Int {
+  require @bottom.y <= y <= @top.y
+
+  if y == @bottom.y { return y }
+  if @run() == 0 { return Int(@bottom.y) + 1 }
+
+  // This is how far the edge is past a cell, in steps of 1 / rise. Each row takes `run` from it.
+  past = (@run() * (y - @bottom.y)).floor_mod(@rise())
+  if past == 0 { return y }
+  room = if @run() > 0 { past } else { @rise() - past }
+  y - (room - 1) / @run().abs()
+}
+
+fn Edge.rise(self) -> Int { Int(@top.y) - @bottom.y }
+
+fn Edge.run(self) -> Int { Int(@top.x) - @bottom.x }
