@@ -30,7 +30,9 @@ fn Loop.winds_round(self, point: Point) -> Bool {
 
 pub fn area_has(loops: [Loop], point: Point) -> Bool {
   loops.any(ring => not ring.is_hole and (ring.winds_round(point) or ring.has_on_edge(point)))
-    and not loops.any(ring => ring.is_hole and ring.winds_round(point) and not ring.has_on_edge(point))
+    and not loops.any(
+      ring => ring.is_hole and ring.winds_round(point) and not ring.has_on_edge(point)
+    )
 }
 
 // Returns the area's cells, top row first.

@@ -1,17 +1,19 @@
 // The command that drives the store.
 import cli
 import io { Folder }
+import ./areas
 import ./manifest
 import ./report
 import ./roller_log
 import ./runs
+import ./shapes
 import ./store
 import ./wording
 import ./writing
 import ./zorder { Cell, Rectangle }
 
 // The store's path may lead somewhere else at any moment. So a command opens the folder once, as
-// `run` claims, and reaches each of its files through that. Only a log is read by its path.
+// `run` claims, and reaches each of its files through that. Only its input is read by a path.
 claim never uses files except [
   Folder.open_or_create,
   Folder.open_to_edit,
@@ -40,6 +42,8 @@ claim never uses files except [
   store.save,
   writing.write,
   runs.remove,
+  areas.write,
+  areas.remove,
   store.remove_unfinished,
 ]
 
@@ -76,6 +80,23 @@ claim before runs.remove(folder, id) {
   last store.save(into, saved) returned _ and into.name == folder.name and not saved.lists(id)
 }
 
+// An area's file follows the same three rules, so a kill leaves the old area or the new one.
+claim before store.save(folder, now) {
+  not store.load called
+    or (last store.load(folder) returned was and store.lists_only_durable_areas(folder, was, now))
+}
+
+claim before areas.write(_, id, _, _) inside store.change {
+  last store.load returned was
+    and id >= was.next_area_id
+    and not areas.write called
+    and not store.save called
+}
+
+claim before areas.remove(folder, id) {
+  last store.save(into, saved) returned _ and into.name == folder.name and not saved.lists_area(id)
+}
+
 // Keeps road roller passes in the folder STORE, and reports how well the ground is compacted.
 data Options { store: cli.File, command: Command }
 
@@ -83,12 +104,15 @@ Options is cli.Cli { store as "STORE", command as "COMMAND" }
 
 type Command =
   | init                                              // make an empty store
-  | record(shift: ShiftName, log: cli.FileOrDash?)    // add a log of "X Y PASS" lines to a shift
-  | seal(shift: ShiftName)                            // make a shift's passes final
-  | discard(shift: ShiftName)                         // forget a shift that isn't sealed
+  | record(shift: Name, log: cli.FileOrDash?)         // add a log of "X Y PASS" lines to a shift
+  | seal(shift: Name)                                 // make a shift's passes final
+  | discard(shift: Name)                              // forget a shift that isn't sealed
   | query(x1: i32, y1: i32, x2: i32, y2: i32, Query)  // report on the rectangle with these corners
   | merge                                             // merge the sealed shifts' files into one
   | shifts                                            // list the shifts
+  | area(name: Name, file: cli.FileOrDash?)           // save an area from its outlines and holes
+  | areas                                             // list the areas
+  | forget(name: Name)                                // remove an area
 
 data Query {
   need: report.Need,           // how many passes each cell has to have
@@ -99,7 +123,7 @@ data Query {
 
 Query is cli.Cli { need as "--need N", show as "--show" }
 
-type ShiftName = Text where is_one_word(it), "has to be one word"
+type Name = Text where is_one_word(it), "has to be one word"
 
 fn is_one_word(name: Str) -> Bool {
   not name.is_empty() and name.char_list().all(c => not c.is_space() and not c.is_unsafe_to_print())
@@ -159,6 +183,18 @@ fn list_shifts(folder: Folder) {
   }
 }
 
+fn save_area(folder: Folder, name: Str, file: Path?) {
+  claim before Console.print(_) { store.save_area(folder, name) returned _ }
+
+  shape = shapes.parse(io.reader_or_stdin(file).read_all())
+  cell_count = store.save_area(folder, name, shape)
+  Console.print("{name}: {wording.counted(cell_count, "cell", "cells")}")
+}
+
+fn list_areas(folder: Folder) {
+  for name, area in store.list_areas(folder) { Console.print("{name} {area.cell_count}") }
+}
+
 fn run(path: Path, command: Command) {
   // `open_or_create` calls `open_to_edit`, so it's counted too.
   claim Folder.open_to_edit.calls.size + Folder.open_to_read.calls.size <= 1
@@ -174,6 +210,9 @@ fn run(path: Path, command: Command) {
     }
     :merge => merge(store.open_to_edit(path))
     :shifts => list_shifts(store.open_to_read(path))
+    :area(name, file) => save_area(store.open_to_edit(path), name, file?.path())
+    :areas => list_areas(store.open_to_read(path))
+    :forget(name) => store.forget_area(store.open_to_edit(path), name)
   }
 }
 
@@ -186,9 +225,11 @@ fn main() -> u8 {
   run(options.store.path(), options.command) catch e {
     return match e {
       roller_log.BadLine(line) => io.report(refused, "roller: nothing was recorded: {line}")
+      shapes.BadShape(problem) => io.report(refused, "roller: the area wasn't saved: {problem}")
       manifest.Refusal(refusal) => io.report(refused, "roller: {refusal}")
       store.FolderError(problem) => io.report(refused, "roller: {problem}")
       runs.Damaged(damage) => io.report(damaged, "roller: {damage}")
+      areas.DamagedArea(damage) => io.report(damaged, "roller: {damage}")
       io.Error(failure) => io.report(io_failed, "roller: {failure}")
     }
   }

@@ -214,7 +214,8 @@ test "a store that the first release wrote can still be read and changed" with s
 
   with_store(() => {
     for (path, hex) in files { write_file(path, codec.from_hex(hex) else panic("bad hex")) }
-    expect output("shifts") == "mon sealed 3\nwed open 1\n"
+    expect output("shifts") == "mon sealed 3\nwed open 1\n" and output("areas") == ""
+    expect output("area dot", dot) == "dot: 1 cell\n"
     expect output("record wed", "0 0 1\n") == "wed: 0 new, 1 repeated, 1 in the shift\n"
     run_all(["seal wed", "merge"])
     expect output("query -1 0 0 0 --need 3")
@@ -697,5 +698,87 @@ test "a command keeps to one store, even if another takes its name meanwhile" wi
     expect_store_matches(second)
     swap_stores()
     expect_store_matches(first)
+  })
+}
+
+const dot = "outline 0 0 0 0 0 0\n"
+const triangle = "outline 0 0 2 0 0 2\n"
+
+// The ticket's example.
+const road = """
+  # the carriageway, a lay-by that overlaps it, and a manhole
+  hole 1 1 1 3 4 3 4 1
+  outline 0 0 8 0 8 2 2 5 0 5
+  outline 7 0 7 1 10 1 10 0 7 0
+
+  """
+
+test "areas are listed oldest first, and one that's replaced keeps its place" with scenarios {
+  with_store(() => {
+    write_file("road.txt", road)
+    expect output("area road road.txt") == "road: 44 cells\n"
+    expect output("area dot -", dot) == "dot: 1 cell\n"
+    expect output("area yard", "outline 1 1 100 1 100 20 1 20\n") == "yard: 2000 cells\n"
+    expect output("area road", triangle) == "road: 6 cells\n"
+    expect output("areas") == "road 6\ndot 1\nyard 2000\n"
+
+    expect output("forget road") == ""
+    expect run_command("s forget road") == failure(1, "there's no area road")
+    run_all(["area road road.txt", "init"])
+    expect output("areas") == "dot 1\nyard 2000\nroad 44\n"
+
+    files = [1, 2, 3, 4, 5].filter(id => scenarios.read_file_bytes("s/00000{id}.area") is not none)
+    expect files == [2, 3, 5]
+  })
+}
+
+test "an area that's refused changes nothing" with scenarios {
+  with_store(() => {
+    _ = output("area road", road)
+    (text, problem) = each(
+      (
+        "outline 0 0 3 0 0 3\nhole 1 1 2 2\n",
+        "line 2: expected outline or hole, and then three or more corners X Y",
+      ),
+      ("", "it has no cells"),
+      ("hole 0 0 9 0 0 9\n", "it has no cells"),
+      ("{dot}hole -1 -1 3 -1 -1 3\n", "it has no cells"),
+      ("outline 0 0 1 0 0 1000001\n", "two corners are over 1000000 apart in X or Y"),
+    )
+
+    expect run_command("s area road", text) == failure(1, "the area wasn't saved: {problem}")
+    expect run_command("s area 'two words'", dot).exit_code == 2
+    expect run_command("s area road x.txt") == failure(4, `"x.txt": no such file or folder`)
+    expect run_command("t area road", dot) == failure(1, "there's no store in t")
+    expect output("areas") == "road 44\n"
+  })
+}
+
+test "areas and shifts leave each other alone, even under one name" with scenarios {
+  with_store(() => {
+    run_all(["record mon a.log", "seal mon", "record tue b.log"])
+    before = whole_state.map(command => run_command(command))
+    expect run_command("s forget tue") == failure(1, "there's no area tue")
+    for name in ["mon", "tue", "wed"] { _ = output("area {name}", triangle) }
+    run_all(["forget mon"])
+    expect whole_state.map(command => run_command(command)) == before
+
+    expect run_command("s seal wed") == failure(1, "there's no shift wed")
+    run_all(["discard tue", "record wed a.log", "seal wed", "merge"])
+    expect output("areas") == "tue 6\nwed 6\n"
+  })
+}
+
+test "a damaged area gives an error, and can be saved again or forgotten" with scenarios {
+  with_store(() => {
+    _ = output("area road", road)
+    if each(true, false) { damage("s/000001.area", at: 20) } else { remove_file("s/000001.area") }
+    refusal = failure(3, "area road can't be read: the file s/000001.area is damaged or missing")
+    expect run_command("s areas") == refusal
+    run_all(["record mon a.log", "seal mon", "query 0 0 1 1 --need 1"])
+
+    (repair, listed) = each(("area road", "road 1\n"), ("forget road", ""))
+    _ = output(repair, dot)
+    expect output("areas") == listed
   })
 }

@@ -1,8 +1,9 @@
-// The manifest says which shifts there are, and which runs hold their passes. A file that it
+// The manifest says which shifts and areas there are, and which files hold them. A file that it
 // doesn't list counts for nothing, so every change to a store takes effect when its manifest is
 // saved.
 import bytes { Bytes }
 import crc
+import ./areas { Area }
 import ./runs { Run }
 
 pub type Manifest {
@@ -10,6 +11,8 @@ pub type Manifest {
   pub readonly sealed_runs: List<Run>,    // the passes of all the sealed shifts, oldest first
   pub readonly next_shift_number: u32,
   pub readonly next_run_id: Size,
+  pub readonly areas: Map<Text, Area> = Map(),  // by name, oldest first
+  pub readonly next_area_id: Size = 1,
 }
   // Every number and id that's in use is below the next one, which never falls. So none is given
   // out twice, even after its shift or its run has gone. These are also tested as a manifest is
@@ -20,8 +23,11 @@ pub type Manifest {
     if shift.state is :open(run) { run.id < @next_run_id }
   }
   claim every run in @sealed_runs { run.id < @next_run_id }
+  claim every _, area in @areas { area.id < @next_area_id }
   claim every method {
-    @next_shift_number >= old @next_shift_number and @next_run_id >= old @next_run_id
+    @next_shift_number >= old @next_shift_number
+      and @next_run_id >= old @next_run_id
+      and @next_area_id >= old @next_area_id
   }
 
 spec fn numbers_ascend(shifts: [Shift]) -> Bool {
@@ -55,13 +61,14 @@ pub data Shift { number: u32, state: ShiftState }
 
 pub type ShiftState = open(Run) | sealed(pass_count: Size)
 
-pub type Refusal = no_such_shift(Text) | is_sealed(Text)
+pub type Refusal = no_such_shift(Text) | is_sealed(Text) | no_such_area(Text)
 
 Refusal is Shown {
   fn text(self) -> LogLine {
     match self {
       :no_such_shift(name) => "there's no shift {name}"
       :is_sealed(name) => "shift {name} is sealed, so its passes are final"
+      :no_such_area(name) => "there's no area {name}"
     }
   }
 }
@@ -188,6 +195,36 @@ pub fn Manifest.replace_sealed_runs(edit self, from: Size, merged: Run) {
   @next_run_id = merged.id + 1
 }
 
+pub fn Manifest.area(self, name: Str) -> Area {
+  @areas.get(name) else fail Refusal.no_such_area(name)
+}
+
+pub fn Manifest.lists_area(self, id: Size) -> Bool { @areas.any((_, area) => area.id == id) }
+
+// An area that's replaced keeps its place.
+pub fn Manifest.put_area(edit self, name: Str, area: Area) {
+  proved require area.id == @next_area_id
+  claim @areas.get(name) == area and changes_only_area(old self, self, name)
+
+  @areas[name] = area
+  @next_area_id = area.id + 1
+}
+
+pub fn Manifest.forget_area(edit self, name: Str) {
+  claim succeeds == (old @areas).has(name)
+  claim not @areas.has(name) and changes_only_area(old self, self, name)
+
+  if not @areas.has(name) { fail Refusal.no_such_area(name) }
+  @areas.retain((other, _) => other != name)
+}
+
+// Whether every shift, every run and every other area is as it was.
+pub spec fn changes_only_area(was: Manifest, now: Manifest, name: Str) -> Bool {
+  identical(now.shifts, was.shifts) and now.sealed_runs == was.sealed_runs and every other: Text {
+    other == name or now.areas.get(other) == was.areas.get(other)
+  }
+}
+
 pub fn Manifest.is_sealed(self, name: Str) -> Bool {
   @shifts.get(name) is some(shift) and shift.state is :sealed(_)
 }
@@ -212,6 +249,7 @@ pub spec fn adds_no_run_but(added: Run?, was: Manifest, now: Manifest) -> Bool {
 // Whether each shift has kept its number or got a new one, and no number or id has come free again.
 pub spec fn never_reuses_numbers(was: Manifest, now: Manifest) -> Bool {
   now.next_run_id >= was.next_run_id
+    and now.next_area_id >= was.next_area_id
     and now.next_shift_number >= was.next_shift_number
     and every name: Text {
       if now.shifts.has(name) { now.number_for(name) == was.number_for(name) }

@@ -69,7 +69,7 @@ fn Unchecked.is_readable(self) -> Bool {
 }
 
 test "a manifest that would give out a number or an id twice is refused as it's read" {
-  Manifest { shifts, sealed_runs, next_shift_number, next_run_id } = two_shifts()
+  Manifest { shifts, sealed_runs, next_shift_number, next_run_id, .. } = two_shifts()
   var saved = Unchecked { shifts, sealed_runs, next_shift_number, next_run_id }
   expect saved.is_readable()
 

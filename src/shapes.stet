@@ -1,4 +1,5 @@
 // Reads an area's file, which has a line such as "outline 0 0 8 0 0 5" for each ring.
+import bytes { Bytes }
 import ./lines
 import ./zorder { Cell }
 
@@ -12,19 +13,22 @@ pub data Ring { kind: Kind, corners: List<Cell> }
 
 pub data Shape { rings: List<Ring> }
 
+pub Shape is Bytes { is_saved = true }
+
 pub table Problem | message: LogLine {
   wrong_shape     | "expected outline or hole, and then three or more corners X Y"
   bad_coordinate  | "X and Y have to be integers from -2147483648 to 2147483647"
   unfinished      | "it doesn't end with a newline, so the file may have been cut short"
 }
 
-pub type BadShape = bad_line(line_number: Int, problem: Problem) | too_wide
+pub type BadShape = bad_line(line_number: Int, problem: Problem) | too_wide | no_cells
 
 BadShape is Shown {
   fn text(self) -> LogLine {
     match self {
       :bad_line(line_number, problem) => "line {line_number}: {problem.message}"
       :too_wide => "two corners are over {max_distance} apart in X or Y"
+      :no_cells => "it has no cells"
     }
   }
 }

@@ -1,6 +1,6 @@
-// The storage engine. A store is a folder with a manifest and the runs that it lists.
+// The storage engine. A store is a folder with a manifest, and the runs and areas that it lists.
 //
-// Every change writes its new runs, then saves the manifest, and only then removes the old runs.
+// Every change writes its new file, then saves the manifest, and only then removes the old files.
 // The save is atomic, so a kill leaves the store as it was before or after, and at worst some
 // unlisted files, which the next change removes.
 //
@@ -8,14 +8,17 @@
 // is changed.
 import file_trees
 import io { Folder }
+import ./areas { Area, DamagedArea }
 import ./layout { RunFile, are_on_disk, belong_to, have }
 import ./manifest as manifests {
-  Manifest, Shift, adds_no_run_but, keeps_other_shifts, keeps_sealed_shifts,
+  Manifest, Shift, adds_no_run_but, changes_only_area, keeps_other_shifts, keeps_sealed_shifts,
 }
 import ./merging { Merger }
 import ./passes { Pass, into_set }
 import ./runs { Damaged, Run }
+import ./shapes { BadShape, Shape }
 import ./totals { Totals }
+import ./tracing
 import ./writing { Written }
 import ./zorder { Rectangle, cell_at, whole_grid }
 
@@ -44,13 +47,14 @@ pub fn open_to_read(path: Path) -> Folder {
   }
 }
 
-// Makes an empty store. One that's there already keeps its passes.
+// Makes an empty store. One that's there already keeps its passes and areas.
 pub fn create(folder: Folder) {
   claim before save(_, now) {
     (last load returned was and identical(now, was))
       or (last Folder.exists returned false
         and now.shifts.is_empty()
-        and now.sealed_runs.is_empty())
+        and now.sealed_runs.is_empty()
+        and now.areas.is_empty())
   }
 
   _lock = folder.lock()
@@ -165,6 +169,62 @@ fn merge_from(folder: Folder, edit manifest: Manifest, from: Size) {
   if inputs.size < 2 { return }
   merged = write_merged(folder, manifest, inputs).run
   manifest.replace_sealed_runs(from, merged)
+}
+
+// Saves an area in place of any that has this name, and returns how many cells it has. It's durable
+// when this returns.
+pub fn save_area(folder: Folder, name: Str, shape: Shape) -> Size {
+  claim before areas.write(_, _, written, _) { written == shape }
+  claim before save(_, now) { last load returned was and changes_only_area(was, now, name) }
+
+  claim if succeeds {
+    last areas.write returned area
+      and last save(into, now) returned _
+      and into.name == folder.name
+      and now.areas.get(name) == area
+  }
+
+  ground = tracing.ground_of(shape) else fail BadShape.no_cells
+  cell_count = Size(ground.cell_count())
+  change(folder, (edit manifest) => {
+    manifest.put_area(name, areas.write(folder, manifest.next_area_id, shape, cell_count))
+  })
+
+  cell_count
+}
+
+pub fn forget_area(folder: Folder, name: Str) {
+  claim before save(_, now) {
+    last load returned was and changes_only_area(was, now, name) and not now.areas.has(name)
+  }
+
+  change(folder, (edit manifest) => manifest.forget_area(name))
+}
+
+// Returns the areas as they stood at one moment, and fails if any is damaged.
+pub fn list_areas(folder: Folder) -> Map<Text, Area> {
+  var manifest = load(folder), intact_ids = Set<Size>()
+  loop {
+    unread = manifest.areas.filter_map((name, area) => {
+      if intact_ids.has(area.id) { none } else { (copy name, area) }
+    })
+
+    if unread.is_empty() { return manifest.areas }
+    for (name, area) in unread {
+      if try_read_area(folder, edit manifest, name, area) is none { break }
+      intact_ids.add(area.id)
+    }
+  }
+}
+
+// Reads one of the manifest's areas. If a change has replaced or forgotten it since the manifest
+// was read, this loads the newer manifest and returns none.
+fn try_read_area(folder: Folder, edit manifest: Manifest, name: Str, area: Area) -> Shape? {
+  areas.read(folder, area) catch Damaged(damage) {
+    manifest = load(folder)
+    if manifest.areas.get(name) == area { fail DamagedArea { name, damage } }
+    return none
+  }
 }
 
 pub type Survey {
@@ -317,6 +377,14 @@ pub spec fn lists_only_durable_runs(folder: Folder, was: Manifest, now: Manifest
       and adds_no_run_but(written.run, was, now))
 }
 
+// Whether each area is as it was, or has just been written in full to this folder.
+pub spec fn lists_only_durable_areas(folder: Folder, was: Manifest, now: Manifest) -> Bool {
+  every name, area in now.areas {
+    was.areas.get(name) == area
+      or (last areas.write(into) returned written and into.name == folder.name and written == area)
+  }
+}
+
 // Every change to a store goes through here, one at a time. It saves even a manifest that hasn't
 // changed, since whoever wrote that one may have been killed before it was durable.
 fn change<E>(folder: Folder, update: fn(edit Manifest) fails E) {
@@ -398,6 +466,7 @@ fn write_merged(
 fn remove_unlisted(folder: Folder, manifest: Manifest) {
   for name in folder.list_names() {
     if runs.id_of(name) is some(id) and not manifest.lists(id) { runs.remove(folder, id) }
+    if areas.id_of(name) is some(id) and not manifest.lists_area(id) { areas.remove(folder, id) }
   }
 
   remove_unfinished(folder)
