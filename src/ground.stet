@@ -81,6 +81,10 @@ pub fn Ground.cell_count(self) -> i128 {
   count
 }
 
+pub fn Ground.is_rectangle(self) -> Bool {
+  @bands.value == Ground.of_rectangle(@bounds).bands.value
+}
+
 // Returns the cells that it has in this row.
 pub fn Ground.row(self, y: Int) -> [Span] {
   claim are_apart(result)
@@ -101,6 +105,7 @@ pub fn Ground.meets(self, rectangle: Rectangle) -> Bool {
   claim result == any cell: Cell { rectangle.has(cell) and @covers(cell.x, cell.y) }
 
   Rectangle { low, high } = rectangle
+  if high.x < @bounds.low.x or low.x > @bounds.high.x { return false }
   for band in @bands_down_from(high.y) {
     if band.top < low.y { break }
     if reach_into(band.spans, low.x, high.x) { return true }

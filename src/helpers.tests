@@ -3,7 +3,7 @@ import ./merging
 import ./passes { Pass }
 import ./runs { Run }
 import ./writing
-import ./zorder { whole_grid }
+import ./windows { whole_grid }
 
 pub fn working_folder() -> Folder { Folder.open_to_edit(".") }
 

@@ -1,6 +1,6 @@
-// A run file's index, which lets a query read only the blocks that its rectangle needs.
+// A run file's index, which lets a query read only the blocks that its window needs.
 import bytes { Bytes }
-import ./zorder { Window }
+import ./windows { Window }
 
 // Where a block of passes is in its file, and which keys it spans.
 pub data Block { first_key: u64, last_key: u64, offset: Size, size: u32, checksum: u32 }

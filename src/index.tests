@@ -12,7 +12,7 @@ fn squares() -> Index {
 }
 
 fn blocks_for(index: Index, a: Cell, b: Cell) -> List<Int> {
-  window = Rectangle.between(a, b).window()
+  window = Window.rectangular(Rectangle.between(a, b).frame())
   var found = List<Int>(), from = 0
   while index.next_block(window, from) is some(at) {
     found.push(at)

@@ -6,7 +6,7 @@ import ./layout { RunFile, are_on_disk, belong_to, have }
 import ./passes { Pass, is_set, union }
 import ./runs { Reader, Run }
 import ./sources as merge_sources { Source }
-import ./zorder { Window }
+import ./windows { Window }
 
 // Gives each pass of its sources once, in order, a batch at a time. It keeps one block of each in
 // memory.

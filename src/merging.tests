@@ -2,7 +2,7 @@ import sim
 import system { FakeDisk }
 import ./helpers { working_folder, write_run }
 import ./passes { into_set }
-import ./zorder { whole_grid }
+import ./windows { whole_grid }
 
 with Fs, Disk, FileInfo, FileControl = FakeDisk.new()
 

@@ -8,7 +8,7 @@ import ./blocks
 import ./index { Index }
 import ./layout { RunFile, has_block }
 import ./passes { Pass, is_set }
-import ./zorder { Window, whole_grid }
+import ./windows { Window, whole_grid }
 
 pub data Run {
   id: Size,

@@ -2,6 +2,8 @@ import system { FakeDisk }
 import ./helpers { working_folder, write_run }
 import ./index { Block }
 import ./passes { into_set }
+import ./shapes
+import ./tracing
 import ./zorder { Cell, Rectangle, cell_at }
 
 with Fs, Disk, FileInfo, FileControl = FakeDisk.new()
@@ -42,15 +44,24 @@ test "a window gives exactly the passes in its rectangle" (
   set = into_set(spots.map(((x, y, number)) => Pass { key: Cell { x, y }.key(), shift: 0, number }))
   (x1, y1, x2, y2) = corners
   rectangle = Rectangle.between(Cell { x: x1, y: y1 }, Cell { x: x2, y: y2 })
-  var reader = open(working_folder(), write_run(1, block_size, set), rectangle.window())
+  var reader =
+    open(working_folder(), write_run(1, block_size, set), :rectangular(rectangle.frame()))
   expect read_all(edit reader) == set.filter(pass => rectangle.has(cell_at(pass.key)))
 }
 
 test "four cells in the middle take four blocks, though half the keys lie between them" {
   middle = Rectangle.between(Cell { x: 31, y: 31 }, Cell { x: 32, y: 32 })
-  var reader = open(working_folder(), write_run(1, 16, square(64)), middle.window())
+  var reader = open(working_folder(), write_run(1, 16, square(64)), :rectangular(middle.frame()))
   expect read_all(edit reader).size == 4
   expect reader.blocks_read == 4 and reader.block_count() == 256
+}
+
+test "a diagonal takes only the blocks along it, though its rectangle has them all" {
+  diagonal = tracing.ground_of(shapes.parse("outline 0 63 63 0 0 63\n")) else panic("no cells")
+  var reader = open(working_folder(), write_run(1, 16, square(64)), Window.of(diagonal))
+  expect read_all(edit reader)
+    == square(64).filter(pass => cell_at(pass.key).x + cell_at(pass.key).y == 63)
+  expect reader.blocks_read == 16 and reader.block_count() == 256
 }
 
 test "a change to any byte is noticed, and so is a file that's cut short" {

@@ -2,7 +2,7 @@
 import ./layout { RunFile }
 import ./passes { Pass, is_set }
 import ./runs { Reader }
-import ./zorder { Window }
+import ./windows { Window }
 
 pub type Source {
   pub readonly reader: Reader?,

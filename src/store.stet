@@ -19,8 +19,9 @@ import ./runs { Damaged, Run }
 import ./shapes { BadShape, Shape }
 import ./totals { Totals }
 import ./tracing
+import ./windows { Window, whole_grid }
 import ./writing { Written }
-import ./zorder { Rectangle, cell_at, whole_grid }
+import ./zorder { Rectangle, cell_at }
 
 const manifest_name = "manifest"
 
@@ -249,7 +250,7 @@ pub spec fn Survey.counts(self, stored: [RunFile]) -> Bool {
 pub fn query(folder: Folder, rectangle: Rectangle, includes_open: Bool) -> Survey {
   claim never uses files except [files.read]
   claim before load(from) { from.name == folder.name }
-  claim before runs.open(_, _, window) { window == rectangle.window() }
+  claim before runs.open(_, _, window) { window == Window.rectangular(rectangle.frame()) }
   claim if succeeds { result.rectangle == rectangle }
 
   // If the manifest's runs are as they were written, it counts just their passes in the rectangle.
@@ -267,7 +268,11 @@ pub fn query(folder: Folder, rectangle: Rectangle, includes_open: Bool) -> Surve
     invariant last load returned latest and identical(latest, manifest)
 
     wanted = if includes_open { manifest.all_runs() } else { copy manifest.sealed_runs }
-    var merger = merging.open(folder, wanted, rectangle.window()) catch Damaged(damage) {
+    var merger = merging.open(
+      folder,
+      wanted,
+      Window.rectangular(rectangle.frame()),
+    ) catch Damaged(damage) {
       // A change may have replaced the run since the manifest was read.
       newer = load(folder)
       if newer == manifest { fail damage }
@@ -281,7 +286,7 @@ pub fn query(folder: Folder, rectangle: Rectangle, includes_open: Bool) -> Surve
 
 fn survey(edit merger: Merger, rectangle: Rectangle, shifts_left_out: Size) -> Survey {
   proved require merger.given.is_empty() and merger.extra.is_empty()
-  proved require merger.window == rectangle.window()
+  proved require merger.window == Window.rectangular(rectangle.frame())
   claim if succeeds {
     result.rectangle == rectangle and result.shifts_left_out == shifts_left_out
   }
@@ -306,7 +311,7 @@ fn survey(edit merger: Merger, rectangle: Rectangle, shifts_left_out: Size) -> S
   proof merging.stays_in_its_window(merger)
   prove every key: u64 { merger.window.has(key) == rectangle.has(cell_at(key)) } by {
     zorder.keys_match_cells(cell_at(key), key)
-    zorder.window_matches_rectangle(rectangle, cell_at(key))
+    zorder.frame_matches_rectangle(rectangle, cell_at(key))
   }
 
   prove every stored: List<RunFile> {

@@ -80,26 +80,23 @@ pub fn Rectangle.area(self) -> i128 {
 }
 
 // A rectangle in the form that a search needs: the keys of its two corners.
-pub type Window { low: u64, high: u64 } where is_within_corner(low, high)
+pub type Frame { low: u64, high: u64 } where is_within_corner(low, high)
 
-pub const whole_grid = Window { low: 0, high: u64.max_value() }
+pub const whole_frame = Frame { low: 0, high: u64.max_value() }
 
-pub fn Rectangle.window(self) -> Window { Window { low: @low.key(), high: @high.key() } }
+pub fn Rectangle.frame(self) -> Frame { Frame { low: @low.key(), high: @high.key() } }
 
-pub fn Window.has(self, key: u64) -> Bool {
+pub fn Frame.has(self, key: u64) -> Bool {
   is_within_corner(@low, key) and is_within_corner(key, @high)
 }
 
-// A window has the keys of all its rectangle's cells, and no others.
-pub proof fn window_matches_rectangle(rectangle: Rectangle, cell: Cell) {
-  claim rectangle.window().has(cell.key()) == rectangle.has(cell)
+// A frame has the keys of all its rectangle's cells, and no others.
+pub proof fn frame_matches_rectangle(rectangle: Rectangle, cell: Cell) {
+  claim rectangle.frame().has(cell.key()) == rectangle.has(cell)
 }
 
-// So a merge, which reads its runs through this window, leaves nothing out.
-pub proof fn whole_grid_has_every_key(key: u64) { claim whole_grid.has(key) }
-
-// Jumps to the window's first key at or after `from`, in at most 64 steps.
-pub fn Window.next_key(self, from: u64) -> u64? {
+// Jumps to the frame's first key at or after `from`, in at most 64 steps.
+pub fn Frame.next_key(self, from: u64) -> u64? {
   claim if result is some(next) { next >= from and @has(next) }
   claim every key: u64 {
     if key >= from and @has(key) { result is some(next) and next <= key }
@@ -108,7 +105,7 @@ pub fn Window.next_key(self, from: u64) -> u64? {
   claim terminates
 
   // The keys from `start` to `end` are a rectangle of cells too, with those two as its corners.
-  // Each one that misses the window is passed over whole, and the next is at least twice its size.
+  // Each one that misses the frame is passed over whole, and the next is at least twice its size.
   var start = from
   loop {
     invariant start >= from
@@ -145,7 +142,7 @@ fn upper_corner(a: u64, b: u64) -> u64 {
 }
 
 // The last key that differs from `start` only in its trailing zeros.
-fn end_of_stretch(start: u64) -> u64 {
+pub fn end_of_stretch(start: u64) -> u64 {
   claim result >= start
   claim every key: u64 {
     if start <= key <= result {
@@ -154,4 +151,13 @@ fn end_of_stretch(start: u64) -> u64 {
   }
 
   start | (start -% 1)
+}
+
+// The cells whose keys run from `start` to the end of its stretch.
+pub fn stretch_from(start: u64) -> Rectangle {
+  claim every key: u64 {
+    result.has(cell_at(key)) == (start <= key <= end_of_stretch(start))
+  }
+
+  Rectangle { low: cell_at(start), high: cell_at(end_of_stretch(start)) }
 }

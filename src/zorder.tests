@@ -19,9 +19,9 @@ fn rectangle(x1: Int, y1: Int, x2: Int, y2: Int) -> Rectangle {
 
 // Lists a rectangle's keys by jumps alone.
 fn keys_by_jumps(area: Rectangle) -> List<u64> {
-  window = area.window()
+  frame = area.frame()
   var keys = List<u64>(), from = u64(0)
-  while window.next_key(from) is some(key) {
+  while frame.next_key(from) is some(key) {
     keys.push(key)
     from = key.checked_add(1) else break
   }
