@@ -1,6 +1,6 @@
 // A set of cells of any shape. It's kept as stretches of rows, so a large one needn't be large in
 // memory or slow to search.
-import ./zorder { Cell, Rectangle }
+import ./zorder { Cell, Rectangle, cell_at }
 
 // Some cells of a row, both ends included.
 pub data Span { left: i32, right: i32 } where left <= right
@@ -34,6 +34,17 @@ pub spec fn Band.covers(self, x: Int, y: Int) -> Bool { @bottom <= y <= @top and
 
 pub spec fn Ground.covers(self, x: Int, y: Int) -> Bool {
   any band in @bands.value { band.covers(x, y) }
+}
+
+pub spec fn Ground.covers_key(self, key: u64) -> Bool { @covers(cell_at(key).x, cell_at(key).y) }
+
+// This looks at every cell within the bounds.
+pub spec fn Ground.covered_count(self) -> Int {
+  range_list(@bounds.low.y, @bounds.high.y + 1).sum(y => @covered_in_row(y))
+}
+
+pub spec fn Ground.covered_in_row(self, y: Int) -> Int {
+  range_list(@bounds.low.x, @bounds.high.x + 1).count(x => @covers(x, y))
 }
 
 spec fn Band.is_within(self, bounds: Rectangle) -> Bool {
@@ -72,6 +83,8 @@ pub fn Ground.of_bands(take bands: List<Band>) -> Ground? {
 
 // The whole grid has 2^64 cells, which is too many for an Int.
 pub fn Ground.cell_count(self) -> i128 {
+  claim result == @covered_count()
+
   var count: i128 = 0
   for band in @bands.value {
     width = band.spans.sum(span => Int(span.right) - span.left + 1)

@@ -38,3 +38,7 @@ test "the whole grid is one band" {
   ground = Ground.of_rectangle(Rectangle.between(low, high))
   expect ground.cell_count() == i128(1) << 64 and ground.has(low) and ground.has(high)
 }
+
+expect Ground.of_rectangle(Rectangle.between(Cell { x: 2, y: 5 }, Cell { x: -1, y: 3 }))
+    .cell_count()
+  == 12

@@ -111,6 +111,7 @@ type Command =
   | merge                                             // merge the sealed shifts' files into one
   | shifts                                            // list the shifts
   | area(name: Name, file: cli.FileOrDash?)           // save an area from its outlines and holes
+  | check(name: Name, Query)                          // report on an area
   | areas                                             // list the areas
   | forget(name: Name)                                // remove an area
 
@@ -165,7 +166,22 @@ fn query(folder: Folder, rectangle: Rectangle, options: Query) {
     Console.print never called
   }
 
-  survey = store.query(folder, rectangle, options.include_open)
+  print_report(store.query(folder, rectangle, options.include_open), options)
+}
+
+fn check(folder: Folder, name: Str, options: Query) {
+  claim if succeeds {
+    last store.check(folder, name, includes_open) returned survey
+      and includes_open == options.include_open
+      and io.printed() == report.text(survey, options.need, options.show)
+  } else {
+    Console.print never called
+  }
+
+  print_report(store.check(folder, name, options.include_open), options)
+}
+
+fn print_report(survey: store.Survey, options: Query) {
   report.print(survey, options.need, options.show)
   if options.stats {
     Log.line("read {survey.blocks_read} of {survey.block_count} blocks")
@@ -211,6 +227,7 @@ fn run(path: Path, command: Command) {
     :merge => merge(store.open_to_edit(path))
     :shifts => list_shifts(store.open_to_read(path))
     :area(name, file) => save_area(store.open_to_edit(path), name, file?.path())
+    :check(name, options) => check(store.open_to_read(path), name, options)
     :areas => list_areas(store.open_to_read(path))
     :forget(name) => store.forget_area(store.open_to_edit(path), name)
   }

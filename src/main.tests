@@ -7,6 +7,7 @@ import server/scenarios {
 }
 import sim
 import tasks
+import ./area_model { Sketch, area_cells, area_text }
 import ./model { Action, Corners, Line, Model, log_text, sweep }
 
 // Commands that print all that the logs below can put in the store.
@@ -724,6 +725,7 @@ test "areas are listed oldest first, and one that's replaced keeps its place" wi
 
     expect output("forget road") == ""
     expect run_command("s forget road") == failure(1, "there's no area road")
+    expect run_command("s check road --need 1") == failure(1, "there's no area road")
     run_all(["area road road.txt", "init"])
     expect output("areas") == "dot 1\nyard 2000\nroad 44\n"
 
@@ -774,11 +776,83 @@ test "a damaged area gives an error, and can be saved again or forgotten" with s
     _ = output("area road", road)
     if each(true, false) { damage("s/000001.area", at: 20) } else { remove_file("s/000001.area") }
     refusal = failure(3, "area road can't be read: the file s/000001.area is damaged or missing")
-    expect run_command("s areas") == refusal
+    expect run_command("s areas") == refusal and run_command("s check road --need 1") == refusal
     run_all(["record mon a.log", "seal mon", "query 0 0 1 1 --need 1"])
 
     (repair, listed) = each(("area road", "road 1\n"), ("forget road", ""))
     _ = output(repair, dot)
     expect output("areas") == listed
+  })
+}
+
+// Has the ticket's road, and its log in an open shift.
+fn with_rolled_road(scene: fn()) {
+  rows = ["222000001", "22221", "2222202", "210012222", "22222222222", "3222222222"]
+  var log = List<Line>()
+  for at, totals in rows {
+    for x, digit in totals.bytes {
+      for number in 1..=Int(digit - '0') { log.push((x, 5 - at, number)) }
+    }
+  }
+
+  with_store(() => {
+    expect output("record mon", log_text(log)) == "mon: 83 new, 0 repeated, 83 in the shift\n"
+    expect output("area road", road) == "road: 44 cells\n"
+    scene()
+  })
+}
+
+test "a check's map has a space for each cell outside the area" with scenarios {
+  with_rolled_road(() => {
+    expect output("check road --need 2 --show map --include-open").lines() == [
+      "5 ...        ",
+      "4 ....1      ",
+      "3 .....2.    ",
+      "2 .1  1....  ",
+      "1 ...........",
+      "0 ..........2",
+      "5 of 44 cells short of 2 passes",
+    ]
+
+    expect run_command("s check road --need 2 --include-open --stats").stderr
+      == "read 1 of 1 blocks\n"
+  })
+}
+
+test "a check's map fits the cells that the holes have left" with scenarios {
+  with_store(() => {
+    _ = output("area strip", "outline 0 9 9 9 9 10 0 10\nhole 1 0 20 0 20 20 -5 20 -5 9 1 9\n")
+    expect output("check strip --need 1 --show map") == "9 11\n2 of 2 cells short of 1 pass\n"
+  })
+}
+
+type Sketches = List<Sketch<Offset>> where 1 <= it.size <= 3
+type Sweeps = List<(Patch, Runs)> where it.size <= 4
+
+test "checks of any area match the model, on files of several blocks, anywhere on the grid" (
+  site: Site,
+  sketches: Sketches,
+  sweeps: Sweeps,
+  need: RunNumber,
+) with scenarios {
+  set_time_limit(120s)
+  with_store(() => {
+    loops = sketches.map(sketch => sketch.placed((x, y) => (site.x + x, site.y + y)))
+    cells = area_cells(loops)
+    expect run_command("s area job", area_text(loops)).exit_code == Int(cells.is_empty())
+    if cells.is_empty() { return }
+
+    var model = Model {}
+    record_and_seal(edit model, "sun", sweep(site.corners((-reach, -reach, reach, reach)), [1]))
+    for (ground, by) in sweeps {
+      act(edit model, :record("mon", sweep(site.corners(ground), by.numbers())))
+    }
+
+    expect output("areas") == "job {cells.size}\n"
+    for (includes_open, flag) in [(false, ""), (true, " --include-open")] {
+      for (view, expected) in model.reports_on(cells, need, includes_open) {
+        expect output("check job --need {need} --show {view}{flag}") == expected
+      }
+    }
   })
 }

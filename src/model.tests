@@ -1,5 +1,6 @@
 // A plain model of the commands. It's written from SPEC.md and README.md, and shares no code with
 // the store.
+import ./area_model { Point }
 
 pub type Corners = (Int, Int, Int, Int)
 pub type Line = (Int, Int, Int)
@@ -49,6 +50,21 @@ pub fn Model.shift_list(self) -> Text {
 
 // Returns each view's name and its report.
 pub fn Model.reports(self, corners: Corners, need: Int, includes_open: Bool) -> List<(Text, Text)> {
+  @reports_on(sweep(corners, [0]).map(((x, y, _)) => (x, y)), need, includes_open)
+}
+
+// The lowest X and Y, and the highest.
+fn bounds(points: [Point]) -> Corners {
+  (xs, ys) = (points.map(point => point.0).sorted(), points.map(point => point.1).sorted())
+  (xs[0], ys[0], xs[xs.size - 1], ys[ys.size - 1])
+}
+
+pub fn Model.reports_on(
+  self,
+  points: [Point],
+  need: Int,
+  includes_open: Bool,
+) -> List<(Text, Text)> {
   var totals = Map<(Int, Int), Int>()
   for _, shift in @shifts {
     if shift.is_sealed or includes_open {
@@ -56,12 +72,18 @@ pub fn Model.reports(self, corners: Corners, need: Int, includes_open: Bool) -> 
     }
   }
 
-  (x1, y1, x2, y2) = corners
+  judged = Set.of(points)
+  (x1, y1, x2, y2) = bounds(points)
   label_width = max("{y1}".size, "{y2}".size)
   var cells = "", short = "", map = "", short_count = 0, area = 0
-  for y in reverse min(y1, y2)..max(y1, y2) + 1 {
+  for y in reverse y1..y2 + 1 {
     map.add("{y}".pad_start(label_width) + " ")
-    for x in min(x1, x2)..=max(x1, x2) {
+    for x in x1..=x2 {
+      if not judged.has((x, y)) {
+        map.add(" ")
+        continue
+      }
+
       total = totals.get((x, y)) else 0
       area += 1
       if total < need {

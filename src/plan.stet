@@ -26,7 +26,7 @@ pub spec fn Plan.is_at(self, x: Int, y: Int) -> Bool {
 
 pub fn Plan.new(survey: Survey) -> Plan {
   claim identical(result.survey, survey)
-  claim result.is_at(survey.rectangle.low.x, survey.rectangle.high.y)
+  claim result.is_at(survey.ground.bounds.low.x, survey.ground.bounds.high.y)
 
   // The sort is stable, and Z-order already has each row's cells from left to right.
   var rolled = copy survey.totals.cells
@@ -71,6 +71,6 @@ pub fn Plan.take_total(edit self, cell: Cell) -> Size {
 
 // The end of one row is the start of the next.
 pub proof fn rows_follow_on(plan: Plan, y: Int) {
-  require plan.is_at(plan.survey.rectangle.high.x + 1, y)
-  claim plan.is_at(plan.survey.rectangle.low.x, y - 1)
+  require plan.is_at(plan.survey.ground.bounds.high.x + 1, y)
+  claim plan.is_at(plan.survey.ground.bounds.low.x, y - 1)
 }

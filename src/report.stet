@@ -2,6 +2,7 @@
 part report_text, proofs/report
 
 import io
+import ./ground as grounds { Ground, Span, reach_into }
 import ./plan as plans { Plan }
 import ./store { Survey }
 import ./totals { Total, count_in }
@@ -37,48 +38,50 @@ pub fn print(survey: Survey, need: Need, view: View) {
 }
 
 fn list_cells(survey: Survey, need: Need, view: View) {
-  claim io.printed() == listing(survey, need, view, survey.rectangle.low.y)
+  claim io.printed() == listing(survey, need, view, survey.ground.bounds.low.y)
 
-  Rectangle { low, high } = survey.rectangle
+  Rectangle { low, high } = survey.ground.bounds
   var plan = Plan.new(survey)
   for y in reverse Int(low.y)..Int(high.y) + 1 {
     invariant identical(plan.survey, survey) and plan.is_at(low.x, y - 1)
     invariant io.printed() == listing(survey, need, view, y)
 
-    for x in Int(low.x)..Int(high.x) + 1 {
-      invariant identical(plan.survey, survey) and plan.is_at(x, y)
-      invariant io.printed()
-        == listing(survey, need, view, y + 1) + row_listing(survey, need, view, y, x)
-
-      total = plan.take_total(Cell { x: i32(x), y: i32(y) })
-      missing = shortfall(total, need)
-      if missing > 0 {
-        Console.print("{x} {y} {total} needs {missing}")
-      } else if view is :cells {
-        Console.print("{x} {y} {total} ok")
-      }
-    }
-
+    for span in survey.ground.row(y) { list_span(edit plan, span, y, need, view) }
     proof plans.rows_follow_on(plan, y)
   }
 }
 
-// Each row starts with its y. A cell is a dot if it's finished, or else the passes that it needs.
-fn draw_map(survey: Survey, need: Need) {
-  claim io.printed() == drawing(survey, need, survey.rectangle.low.y)
+fn list_span(edit plan: Plan, span: Span, y: Int, need: Need, view: View) {
+  for x in Int(span.left)..Int(span.right) + 1 {
+    total = plan.take_total(Cell { x: i32(x), y: i32(y) })
+    missing = shortfall(total, need)
+    if missing > 0 {
+      Console.print("{x} {y} {total} needs {missing}")
+    } else if view is :cells {
+      Console.print("{x} {y} {total} ok")
+    }
+  }
+}
 
-  Rectangle { low, high } = survey.rectangle
+// Each row starts with its y. A cell is a dot if it's finished, or else the passes that it needs.
+// One that isn't part of the ground is a space.
+fn draw_map(survey: Survey, need: Need) {
+  claim io.printed() == drawing(survey, need, survey.ground.bounds.low.y)
+
+  Rectangle { low, high } = survey.ground.bounds
   label_width = max("{low.y}".size, "{high.y}".size)
   var plan = Plan.new(survey)
   for y in reverse Int(low.y)..Int(high.y) + 1 {
     invariant identical(plan.survey, survey) and plan.is_at(low.x, y - 1)
     invariant io.printed() == drawing(survey, need, y)
 
+    spans = survey.ground.row(y)
     var row = ""
     for x in Int(low.x)..Int(high.x) + 1 {
       invariant row == row_marks(survey, need, y, x)
 
       match shortfall(plan.take_total(Cell { x: i32(x), y: i32(y) }), need) {
+        _ if not reach_into(spans, x, x) => row.push(' ')
         0 => row.push('.')
         10.. => row.push('+')
         missing => row.add_int(missing)
@@ -94,7 +97,7 @@ fn draw_map(survey: Survey, need: Need) {
 fn summary(survey: Survey, need: Need) -> Text {
   claim result == summary_line(survey, need)
 
-  area = survey.rectangle.area()
+  area = survey.ground.cell_count()
   var line =
     "{count_short(survey, need)} of {area} cells short of {wording.counted(need, "pass", "passes")}"
   if survey.shifts_left_out > 0 {
@@ -111,6 +114,6 @@ fn count_short(survey: Survey, need: Need) -> i128 {
 
   // Counting the finished cells leaves those that no roller has reached among the short ones.
   finished = survey.totals.cells.count(total => shortfall(total.count, need) == 0)
-  proof each_entry_finishes_one_cell(survey.totals.cells, survey.rectangle, need)
-  survey.rectangle.area() - finished
+  proof each_entry_finishes_one_cell(survey.totals.cells, survey.ground, need)
+  survey.ground.cell_count() - finished
 }

@@ -9,6 +9,7 @@
 import file_trees
 import io { Folder }
 import ./areas { Area, DamagedArea }
+import ./ground as grounds { Ground }
 import ./layout { RunFile, are_on_disk, belong_to, have }
 import ./manifest as manifests {
   Manifest, Shift, adds_no_run_but, changes_only_area, keeps_other_shifts, keeps_sealed_shifts,
@@ -21,7 +22,7 @@ import ./totals { Totals }
 import ./tracing
 import ./windows { Window, whole_grid }
 import ./writing { Written }
-import ./zorder { Rectangle, cell_at }
+import ./zorder { Rectangle }
 
 const manifest_name = "manifest"
 
@@ -229,20 +230,29 @@ fn try_read_area(folder: Folder, edit manifest: Manifest, name: Str, area: Area)
 }
 
 pub type Survey {
-  pub readonly rectangle: Rectangle,
+  pub readonly ground: Ground,
   pub readonly totals: Totals,
   pub readonly shifts_left_out: Size,
   pub readonly blocks_read: Size,
   pub readonly block_count: Size,
 }
-  claim every total in @totals.cells { @rectangle.has(cell_at(total.key)) }
+  claim every total in @totals.cells { @ground.covers_key(total.key) }
 
-// Whether it has counted just those passes of these files that lie in its rectangle. `Totals` has
-// the rule that each counts once, and for its own cell.
+// Whether it has counted just those passes of these files that lie on its ground. `Totals` has the
+// rule that each counts once, and for its own cell.
 pub spec fn Survey.counts(self, stored: [RunFile]) -> Bool {
   every pass: Pass {
-    @totals.counted.has(pass) == (@rectangle.has(cell_at(pass.key)) and have(stored, pass))
+    @totals.counted.has(pass) == (@ground.covers_key(pass.key) and have(stored, pass))
   }
+}
+
+// Whether it has counted this manifest's runs, provided that they're as they were written.
+pub spec fn Survey.follows(self, folder: Folder, manifest: Manifest, includes_open: Bool) -> Bool {
+  wanted = manifest.sealed_runs + if includes_open { manifest.open_runs() } else { [] }
+  @shifts_left_out == (if includes_open { 0 } else { manifest.open_runs().size })
+    and every stored: List<RunFile> {
+      if belong_to(stored, folder, wanted) and are_on_disk(stored) { @counts(stored) }
+    }
 }
 
 // Counts the passes of each cell in a rectangle, as the store stood at one moment. It takes no
@@ -250,45 +260,61 @@ pub spec fn Survey.counts(self, stored: [RunFile]) -> Bool {
 pub fn query(folder: Folder, rectangle: Rectangle, includes_open: Bool) -> Survey {
   claim never uses files except [files.read]
   claim before load(from) { from.name == folder.name }
-  claim before runs.open(_, _, window) { window == Window.rectangular(rectangle.frame()) }
-  claim if succeeds { result.rectangle == rectangle }
-
-  // If the manifest's runs are as they were written, it counts just their passes in the rectangle.
+  claim before runs.open(_, _, window) { window == :rectangular(rectangle.frame()) }
   claim if succeeds {
-    last load returned manifest
-      and result.shifts_left_out == (if includes_open { 0 } else { manifest.open_runs().size })
-      and every stored: List<RunFile> {
-        wanted = manifest.sealed_runs + if includes_open { manifest.open_runs() } else { [] }
-        if belong_to(stored, folder, wanted) and are_on_disk(stored) { result.counts(stored) }
-      }
+    result.ground == Ground.of_rectangle(rectangle)
+      and last load returned manifest
+      and result.follows(folder, manifest, includes_open)
   }
 
+  ground = Ground.of_rectangle(rectangle)
   var manifest = load(folder)
   loop {
     invariant last load returned latest and identical(latest, manifest)
 
-    wanted = if includes_open { manifest.all_runs() } else { copy manifest.sealed_runs }
-    var merger = merging.open(
-      folder,
-      wanted,
-      Window.rectangular(rectangle.frame()),
-    ) catch Damaged(damage) {
-      // A change may have replaced the run since the manifest was read.
-      newer = load(folder)
-      if newer == manifest { fail damage }
-      manifest = newer
-      continue
-    }
-
-    return survey(edit merger, rectangle, if includes_open { 0 } else { manifest.open_runs().size })
+    return try_survey(folder, edit manifest, ground, includes_open) else continue
   }
 }
 
-fn survey(edit merger: Merger, rectangle: Rectangle, shifts_left_out: Size) -> Survey {
+// Does what a query does, for an area's cells. The area and the passes are those of one manifest.
+pub fn check(folder: Folder, name: Str, includes_open: Bool) -> Survey {
+  var manifest = load(folder)
+  loop {
+    area = manifest.area(name)
+    shape = try_read_area(folder, edit manifest, name, area) else continue
+    ground = tracing.ground_of(shape) else panic("an area with no cells was saved")
+
+    // Tracing can take a while. If each try began with it, a busy store might outrun them all.
+    while manifest.areas.get(name) == area {
+      return try_survey(folder, edit manifest, ground, includes_open) else continue
+    }
+  }
+}
+
+// Counts the passes in the manifest's runs. If a change has replaced one since the manifest was
+// read, this loads the newer manifest and returns none.
+fn try_survey(
+  folder: Folder,
+  edit manifest: Manifest,
+  ground: Ground,
+  includes_open: Bool,
+) -> Survey? {
+  wanted = if includes_open { manifest.all_runs() } else { copy manifest.sealed_runs }
+  var merger = merging.open(folder, wanted, Window.of(ground)) catch Damaged(damage) {
+    newer = load(folder)
+    if newer == manifest { fail damage }
+    manifest = newer
+    return none
+  }
+
+  survey(edit merger, ground, if includes_open { 0 } else { manifest.open_runs().size })
+}
+
+fn survey(edit merger: Merger, ground: Ground, shifts_left_out: Size) -> Survey {
   proved require merger.given.is_empty() and merger.extra.is_empty()
-  proved require merger.window == Window.rectangular(rectangle.frame())
+  proved require merger.window.matches(ground)
   claim if succeeds {
-    result.rectangle == rectangle and result.shifts_left_out == shifts_left_out
+    result.ground == ground and result.shifts_left_out == shifts_left_out
   }
 
   claim every stored: List<RunFile> {
@@ -309,11 +335,6 @@ fn survey(edit merger: Merger, rectangle: Rectangle, shifts_left_out: Size) -> S
   }
 
   proof merging.stays_in_its_window(merger)
-  prove every key: u64 { merger.window.has(key) == rectangle.has(cell_at(key)) } by {
-    zorder.keys_match_cells(cell_at(key), key)
-    zorder.frame_matches_rectangle(rectangle, cell_at(key))
-  }
-
   prove every stored: List<RunFile> {
     if merger.follows(stored) {
       every pass: Pass {
@@ -325,7 +346,7 @@ fn survey(edit merger: Merger, rectangle: Rectangle, shifts_left_out: Size) -> S
   }
 
   Survey {
-    rectangle,
+    ground,
     totals,
     shifts_left_out,
     blocks_read: merger.blocks_read(),

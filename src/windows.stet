@@ -10,7 +10,14 @@ pub const whole_grid = Window.rectangular(zorder.whole_frame)
 // So a merge, which reads its runs through this window, leaves nothing out.
 pub proof fn whole_grid_has_every_key(key: u64) { claim whole_grid.has(key) }
 
+// Whether it has the keys of all the ground's cells, and no others.
+pub spec fn Window.matches(self, ground: Ground) -> Bool {
+  every key: u64 { @has(key) == ground.covers_key(key) }
+}
+
 pub fn Window.of(ground: Ground) -> Window {
+  claim result.matches(ground)
+
   if ground.is_rectangle() { :rectangular(ground.bounds.frame()) } else { :shaped(ground) }
 }
 

@@ -74,11 +74,6 @@ pub fn Rectangle.has(self, cell: Cell) -> Bool {
   @low.x <= cell.x <= @high.x and @low.y <= cell.y <= @high.y
 }
 
-// The whole grid has 2^64 cells, which is too many for an Int.
-pub fn Rectangle.area(self) -> i128 {
-  (i128(@high.x) - i128(@low.x) + 1) * (i128(@high.y) - i128(@low.y) + 1)
-}
-
 // A rectangle in the form that a search needs: the keys of its two corners.
 pub type Frame { low: u64, high: u64 } where is_within_corner(low, high)
 

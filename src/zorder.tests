@@ -48,5 +48,3 @@ test "jumps visit each cell of a small rectangle, at the origin and at the grid'
 }
 
 expect rectangle(2, 5, -1, 3) == rectangle(-1, 3, 2, 5)
-expect rectangle(2, 5, -1, 3).area() == 12
-expect rectangle(-(1 << 31), -(1 << 31), (1 << 31) - 1, (1 << 31) - 1).area() == i128(1) << 64

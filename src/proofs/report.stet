@@ -1,67 +1,51 @@
 // Why the summary needn't look at every cell.
 part of report
 
-proof fn each_entry_finishes_one_cell(cells: [Total], rectangle: Rectangle, need: Need) {
+proof fn each_entry_finishes_one_cell(cells: [Total], ground: Ground, need: Need) {
   require cells.strictly_sorted((a, b) => a.key < b.key)
-  require every total in cells { rectangle.has(cell_at(total.key)) }
-  claim short_in(cells, rectangle, need)
-    == rectangle.area() - cells.count(total => total.count >= need)
+  require every total in cells { ground.covers_key(total.key) }
+  claim short_in(cells, ground, need)
+    == ground.covered_count() - cells.count(total => total.count >= need)
 
   if cells.last() is some(added) {
     earlier = cells[..cells.size - 1]
-    each_entry_finishes_one_cell(earlier, rectangle, need)
-    entry_changes_one_row(earlier, added, rectangle, need, rectangle.high.y + 1)
+    each_entry_finishes_one_cell(earlier, ground, need)
+    entry_changes_one_row(earlier, added, ground, need, ground.bounds.high.y + 1)
   } else {
-    unrolled_rows_are_short(cells, rectangle, need, rectangle.high.y + 1)
-  }
-}
-
-proof fn unrolled_rows_are_short(cells: [Total], rectangle: Rectangle, need: Need, end: Int) {
-  require cells.is_empty(), end >= rectangle.low.y
-  claim range_list(rectangle.low.y, end).sum(y => short_in_row(cells, rectangle, need, y))
-    == (rectangle.high.x - rectangle.low.x + 1) * (end - rectangle.low.y)
-  decreases end - rectangle.low.y
-
-  if end > rectangle.low.y {
-    unrolled_rows_are_short(cells, rectangle, need, end - 1)
-    prove short_in_row(cells, rectangle, need, end - 1) == rectangle.high.x - rectangle.low.x + 1
+    prove every y: Int {
+      short_in_row(cells, ground, need, y) == ground.covered_in_row(y)
+    }
   }
 }
 
 proof fn entry_changes_one_row(
   earlier: [Total],
   added: Total,
-  rectangle: Rectangle,
+  ground: Ground,
   need: Need,
   end: Int,
 ) {
-  require count_in(earlier, added.key) == 0, rectangle.has(cell_at(added.key))
-  claim range_list(rectangle.low.y, end)
-      .sum(y => short_in_row(earlier + [added], rectangle, need, y))
-    == range_list(rectangle.low.y, end).sum(y => short_in_row(earlier, rectangle, need, y))
+  require count_in(earlier, added.key) == 0, ground.covers_key(added.key)
+  claim range_list(ground.bounds.low.y, end)
+      .sum(y => short_in_row(earlier + [added], ground, need, y))
+    == range_list(ground.bounds.low.y, end).sum(y => short_in_row(earlier, ground, need, y))
       - Int(cell_at(added.key).y < end and added.count >= need)
-  decreases end - rectangle.low.y
+  decreases end - ground.bounds.low.y
 
-  if end > rectangle.low.y {
-    entry_changes_one_row(earlier, added, rectangle, need, end - 1)
-    entry_changes_its_row(earlier, added, rectangle, need, end - 1)
+  if end > ground.bounds.low.y {
+    entry_changes_one_row(earlier, added, ground, need, end - 1)
+    entry_changes_its_row(earlier, added, ground, need, end - 1)
   }
 }
 
-proof fn entry_changes_its_row(
-  earlier: [Total],
-  added: Total,
-  rectangle: Rectangle,
-  need: Need,
-  y: Int,
-) {
-  require count_in(earlier, added.key) == 0, rectangle.has(cell_at(added.key))
-  claim short_in_row(earlier + [added], rectangle, need, y)
-    == short_in_row(earlier, rectangle, need, y)
+proof fn entry_changes_its_row(earlier: [Total], added: Total, ground: Ground, need: Need, y: Int) {
+  require count_in(earlier, added.key) == 0, ground.covers_key(added.key)
+  claim short_in_row(earlier + [added], ground, need, y)
+    == short_in_row(earlier, ground, need, y)
       - Int(y == cell_at(added.key).y and added.count >= need)
 
   cell = cell_at(added.key)
-  prove every x in rectangle.low.x..rectangle.high.x + 1 {
+  prove every x in ground.bounds.low.x..ground.bounds.high.x + 1 {
     total_at(earlier + [added], x, y)
       == (if x == cell.x and y == cell.y { added.count } else { total_at(earlier, x, y) })
   } by {
@@ -69,10 +53,10 @@ proof fn entry_changes_its_row(
   }
 
   count_differs_at(
-    range_list(rectangle.low.x, rectangle.high.x + 1),
-    cell.x - rectangle.low.x,
-    x => total_at(earlier + [added], x, y) < need,
-    x => total_at(earlier, x, y) < need,
+    range_list(ground.bounds.low.x, ground.bounds.high.x + 1),
+    cell.x - ground.bounds.low.x,
+    x => ground.covers(x, y) and total_at(earlier + [added], x, y) < need,
+    x => ground.covers(x, y) and total_at(earlier, x, y) < need,
   )
 }
 
