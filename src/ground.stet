@@ -5,6 +5,10 @@ import ./zorder { Cell, Rectangle, cell_at }
 // Some cells of a row, both ends included.
 pub data Span { left: i32, right: i32 } where left <= right
 
+pub fn Span.in_rows(self, bottom: i32, top: i32) -> Rectangle {
+  Rectangle { low: Cell { x: @left, y: bottom }, high: Cell { x: @right, y: top } }
+}
+
 // Some rows that have the same cells, both ends included.
 pub data Band { top: i32, bottom: i32, spans: List<Span> }
 

@@ -1,6 +1,7 @@
 // These tests run the real main on a simulated machine.
 import codec
 import file_details
+import random
 import server/scenarios {
   CommandResult, check_all_or_nothing, check_concurrent, read_file, remove_file, run_command,
   write_file,
@@ -177,6 +178,8 @@ test "the ends of the grid can be reported on, and nothing beyond them" with sce
 
     expect output("query {low} {low} {high} {high} --need 1 --show summary")
       == "18446744073709551612 of 18446744073709551616 cells short of 1 pass\n"
+    expect output("query {low} {low} {high} {high} --need 1 --show patches").lines()[0]
+      == "{low} {low} {high} {high} 18446744073709551612 needs 1"
     expect run_command("s query 0 0 2147483648 0 --need 1").exit_code == 2
     expect run_command("s query 0 0 1 1 --need 0").exit_code == 2
   })
@@ -853,6 +856,50 @@ test "checks of any area match the model, on files of several blocks, anywhere o
       for (view, expected) in model.reports_on(cells, need, includes_open) {
         expect output("check job --need {need} --show {view}{flag}") == expected
       }
+    }
+  })
+}
+
+test "patches are joined by corners, but not through cells outside the area" with scenarios {
+  with_rolled_road(() => {
+    expect output("check road --need 2 --show patches --include-open").lines() == [
+      "4 2 5 4 3 needs 2",
+      "1 2 1 2 1 needs 1",
+      "10 0 10 0 1 needs 2",
+      "5 of 44 cells short of 2 passes",
+    ]
+
+    expect output("query 0 0 5 4 --need 2 --show patches --include-open")
+      == "1 2 5 4 7 needs 2\n7 of 30 cells short of 2 passes\n"
+    expect output("check road --need 1000 --show patches")
+      == "0 0 10 5 44 needs 1000\n44 of 44 cells short of 1000 passes, not counting 1 open shift\n"
+  })
+}
+
+// Patches wind about and join up the most when a little under half of the cells are short.
+test "patches match the model on ground that's rolled at random" (seed: u64) with scenarios {
+  with_store(() => {
+    var rng = random.new(seed), model = Model {}, log = List<Line>()
+    for line in sweep((-7, -7, 7, 7), [1, 2, 3, 4, 5]) {
+      if rng.below(20) < 11 { log.push(line) }
+    }
+
+    record_and_seal(edit model, "mon", log)
+    expect_reports_match(model, (-7, -9, 7, 7), 3)
+  })
+}
+
+test "a square a million cells wide isn't gone through cell by cell" with scenarios {
+  with_store(() => {
+    run_all(["record mon a.log", "seal mon"])
+    square = "outline 0 0 1000000 0 1000000 1000000 0 1000000\n"
+    expect output("area all", square) == "all: 1000002000001 cells\n"
+
+    summary = "1000002000000 of 1000002000001 cells short of 2 passes\n"
+    for command in ["check all", "query 0 0 1000000 1000000"] {
+      expect output("{command} --need 2 --show summary") == summary
+      expect output("{command} --need 2 --show patches")
+        == "0 0 1000000 1000000 1000002000000 needs 2\n{summary}"
     }
   })
 }

@@ -75,7 +75,7 @@ pub fn Model.reports_on(
   judged = Set.of(points)
   (x1, y1, x2, y2) = bounds(points)
   label_width = max("{y1}".size, "{y2}".size)
-  var cells = "", short = "", map = "", short_count = 0, area = 0
+  var cells = "", short = "", map = "", lacking = Map<Point, Int>(), area = 0
   for y in reverse y1..y2 + 1 {
     map.add("{y}".pad_start(label_width) + " ")
     for x in x1..=x2 {
@@ -91,7 +91,7 @@ pub fn Model.reports_on(
         cells.add(line)
         short.add(line)
         map.add(if need - total > 9 { "+" } else { "{need - total}" })
-        short_count += 1
+        lacking[(x, y)] = need - total
       } else {
         cells.add("{x} {y} {total} ok\n")
         map.add(".")
@@ -101,7 +101,7 @@ pub fn Model.reports_on(
     map.add("\n")
   }
 
-  var summary = "{short_count} of {area} cells short of {plural(need, "pass", "passes")}"
+  var summary = "{lacking.size} of {area} cells short of {plural(need, "pass", "passes")}"
   open_count = @shifts.count((_, shift) => not shift.is_sealed)
   if not includes_open and open_count > 0 {
     summary.add(", not counting {plural(open_count, "open shift", "open shifts")}")
@@ -111,8 +111,40 @@ pub fn Model.reports_on(
     ("cells", "{cells}{summary}\n"),
     ("short", "{short}{summary}\n"),
     ("map", "{map}{summary}\n"),
+    ("patches", "{patch_lines(lacking)}{summary}\n"),
     ("summary", "{summary}\n"),
   ]
+}
+
+// Takes how many passes each short cell lacks, in the order that they're listed, and spreads out
+// from each one that isn't in a patch yet.
+fn patch_lines(lacking: Map<Point, Int>) -> Text {
+  var seen = Set<Point>(), patches = List<List<Point>>()
+  for first, _ in lacking {
+    if seen.has(first) { continue }
+    seen.add(first)
+    var patch = List<Point>(), waiting: List<Point> = [first]
+    while waiting.pop() is some((x, y)) {
+      patch.push((x, y))
+      for (near_x, near_y, _) in sweep((x - 1, y - 1, x + 1, y + 1), [0]) {
+        near = (near_x, near_y)
+        if lacking.has(near) and not seen.has(near) {
+          seen.add(near)
+          waiting.push(near)
+        }
+      }
+    }
+
+    patches.push(patch)
+  }
+
+  lines = patches.sorted_by(patch => -patch.size).map(patch => {
+    (x1, y1, x2, y2) = bounds(patch)
+    most = patch.map(point => lacking[point]).sorted()[patch.size - 1]
+    "{x1} {y1} {x2} {y2} {patch.size} needs {most}\n"
+  })
+
+  lines.join("")
 }
 
 // The usual view, which has every cell.

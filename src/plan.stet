@@ -50,6 +50,9 @@ pub fn Plan.new(survey: Survey) -> Plan {
   Plan { rolled, next: 0, survey: proof_only(survey) }
 }
 
+// Returns the first cell that has any passes, of those that it has yet to pass.
+pub fn Plan.next_rolled(self) -> Cell? { cell_at((try @rolled.get(@next)).key) }
+
 // Returns the total of the cell that it's at, and moves to the right.
 pub fn Plan.take_total(edit self, cell: Cell) -> Size {
   proved require @is_at(cell.x, cell.y)

@@ -3,7 +3,9 @@ part report_text, proofs/report
 
 import io
 import ./ground as grounds { Ground, Span, reach_into }
+import ./patches { Patch }
 import ./plan as plans { Plan }
+import ./short_ground
 import ./store { Survey }
 import ./totals { Total, count_in }
 import ./wording
@@ -15,6 +17,7 @@ pub type View =
   | cells    // a line for every cell
   | short    // a line for each cell that needs more rolling
   | map      // a character for every cell
+  | patches  // a line for each group of short cells that are joined
   | summary  // only how many there are
 
 // How many more passes a cell needs.
@@ -31,6 +34,7 @@ pub fn print(survey: Survey, need: Need, view: View) {
   match view {
     :cells | :short => list_cells(survey, need, view)
     :map => draw_map(survey, need)
+    :patches => list_patches(short_ground.find_patches(survey, need))
     :summary => {}
   }
 
@@ -91,6 +95,13 @@ fn draw_map(survey: Survey, need: Need) {
     proof plans.rows_follow_on(plan, y)
     label = "{y}".pad_start(label_width)
     Console.print("{label} {row}")
+  }
+}
+
+fn list_patches(found: [Patch]) {
+  for patch in found {
+    Rectangle { low, high } = patch.bounds
+    Console.print("{low.x} {low.y} {high.x} {high.y} {patch.cell_count} needs {patch.most_missing}")
   }
 }
 

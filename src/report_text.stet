@@ -5,6 +5,7 @@ pub spec fn text(survey: Survey, need: Need, view: View) -> [u8] {
   body = match view {
     :cells | :short => listing(survey, need, view, survey.ground.bounds.low.y)
     :map => drawing(survey, need, survey.ground.bounds.low.y)
+    :patches => short_ground.find_patches(survey, need).flat_map(patch_line)
     :summary => []
   }
 
@@ -72,6 +73,11 @@ spec fn drawing(survey: Survey, need: Int, y: Int) -> [u8] {
   label =
     signed_decimal(y).pad_start(max(signed_decimal(low.y).size, signed_decimal(high.y).size), ' ')
   drawing(survey, need, y + 1) + (label + " " + row_marks(survey, need, y, high.x + 1) + "\n")
+}
+
+spec fn patch_line(patch: Patch) -> [u8] {
+  Rectangle { low, high } = patch.bounds
+  "{low.x} {low.y} {high.x} {high.y} {patch.cell_count} needs {patch.most_missing}\n".bytes
 }
 
 spec fn summary_line(survey: Survey, need: Int) -> [u8] {

@@ -74,6 +74,27 @@ pub fn Rectangle.has(self, cell: Cell) -> Bool {
   @low.x <= cell.x <= @high.x and @low.y <= cell.y <= @high.y
 }
 
+// The whole grid has 2^64 cells, which is too many for an Int.
+pub fn Rectangle.area(self) -> i128 {
+  (i128(@high.x) - i128(@low.x) + 1) * (i128(@high.y) - i128(@low.y) + 1)
+}
+
+// Whether they overlap, or meet at a side or a corner.
+pub fn Rectangle.touches(self, other: Rectangle) -> Bool {
+  @low.x <= Int(other.high.x) + 1
+    and other.low.x <= Int(@high.x) + 1
+    and @low.y <= Int(other.high.y) + 1
+    and other.low.y <= Int(@high.y) + 1
+}
+
+// The smallest rectangle that holds both.
+pub fn Rectangle.extended_to(self, other: Rectangle) -> Rectangle {
+  Rectangle {
+    low: Cell { x: min(@low.x, other.low.x), y: min(@low.y, other.low.y) },
+    high: Cell { x: max(@high.x, other.high.x), y: max(@high.y, other.high.y) },
+  }
+}
+
 // A rectangle in the form that a search needs: the keys of its two corners.
 pub type Frame { low: u64, high: u64 } where is_within_corner(low, high)
 
