@@ -903,3 +903,94 @@ test "a square a million cells wide isn't gone through cell by cell" with scenar
     }
   })
 }
+
+const area_state: List<Text> = [
+  "s areas",
+  "s check job --need 2 --include-open",
+  "s shifts",
+  "s query 0 0 1 1 --need 2",
+]
+
+test "whatever fails, an area is saved or replaced whole or not at all" with scenarios {
+  set_time_limit(120s)
+  with_store(() => {
+    run_all(["record mon a.log", "seal mon"])
+    if each(false, true) { _ = output("area job", dot) }
+    write_file("job.txt", triangle)
+    check_all_or_nothing("s area job job.txt", reads: area_state)
+  })
+}
+
+test "whatever fails, an area is forgotten whole or not at all" with scenarios {
+  with_store(() => {
+    run_all(["record mon a.log", "seal mon"])
+    _ = output("area job", triangle)
+
+    // Its file may stay until the next change, but no manifest lists it.
+    check_all_or_nothing("s forget job", reads: area_state, ignored_files: ["s/000001.area"])
+  })
+}
+
+test "whatever fails in a seal that goes on to merge, an area stays whole" with scenarios {
+  set_time_limit(120s)
+  with_store(() => {
+    _ = output("area job", triangle)
+    run_all(["record mon b.log", "seal mon", "record tue a.log"])
+    check_all_or_nothing("s seal tue", reads: area_state)
+  })
+}
+
+test "an area whose line was printed survives whatever stops the command" with scenarios {
+  with_store(() => {
+    _ = output("area job", dot)
+    printed = simulate(() => run_command("s area job", triangle).stdout)
+    scenarios.power_loss()
+    listed = output("areas")
+    expect listed == "job 6\n" or (printed == "" and listed == "job 1\n")
+  })
+}
+
+test "two areas that are saved at once are both kept, and so is a seal beside one" with scenarios {
+  set_time_limit(120s)
+  with_store(() => {
+    run_all(["record mon a.log"])
+    write_file("job.txt", triangle)
+    other = each("area other job.txt", "seal mon")
+    check_concurrent("s area job job.txt", "s {other}", reads: area_state)
+  })
+}
+
+test "a check or a list of areas sees one moment, whatever changes while it waits" with scenarios {
+  set_time_limit(120s)
+  with_store(() => {
+    run_all(["record mon a.log"])
+    for name in ["first", "job"] { _ = output("area {name}", dot) }
+    write_file("job.txt", triangle)
+
+    reading = each("s check job --need 9 --include-open", "s areas")
+    changes = each(
+      ["area job job.txt", "discard mon"],
+      ["discard mon", "area job job.txt"],
+      ["forget job", "discard mon"],
+      ["forget first", "area job job.txt"],
+    )
+
+    var answers: List<CommandResult> = [run_command(reading)]
+    operation = each(1..=30)
+    (result, later) = sim.pause_at_file_operation(
+      operation,
+      1m,
+      () => run_command(reading),
+      _ => {
+        changes.map(change => {
+          _ = output(change)
+          run_command(reading)
+        })
+      },
+    )
+
+    if operation == 30 { expect later is none }  // So no operation was left out.
+    answers.extend(later else [])
+    expect answers.has(result)
+  })
+}

@@ -1,5 +1,5 @@
 #!/usr/bin/env python3
-"""Kills the built program at random moments as it records, seals and merges, and checks the totals."""
+"""Kills the built program at random moments as it changes a store, and checks the totals and an area."""
 import collections
 import os
 import random
@@ -65,5 +65,17 @@ for day in range(6):
         for _ in ever_later_kills("merge"):
             assert reported_totals() == sealed, "wrong totals after a merge"
 
-assert len(os.listdir("site")) == 2, f"files were left behind: {os.listdir('site')}"
+saved = ""
+for side in (300, 400):
+    with open("job", "w") as job:
+        job.writelines(f"outline {x} {y} {x} {y} {x} {y}\n" for x in range(side) for y in range(side))
+
+    replacement = f"job {side * side}\n"
+    for output in ever_later_kills("area", "job", "job"):
+        listed = run("areas")
+        assert listed == replacement or (listed == saved and not output), listed
+        saved = listed
+        assert reported_totals() == sealed, "wrong totals after saving an area"
+
+assert len(os.listdir("site")) == 3, f"files were left behind: {os.listdir('site')}"
 print(f"kills that landed: {dict(kills)}")

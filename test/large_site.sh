@@ -33,3 +33,15 @@ check "$(cat report)" '0 of 16 cells short of 8 passes'
 read -r _ blocks_read _ block_count _ < stats
 check "$block_count" 7811
 [ "$blocks_read" -le 8 ] || { echo "four runs of keys took $blocks_read blocks"; exit 1; }
+
+# A road five cells wide slants across a million rows, and so across the whole site.
+echo 'outline -500000 -500000 -499996 -500000 500000 499996 499996 499996' > road
+check "$("$PROGRAM" site area road road)" 'road: 4999985 cells'
+"$PROGRAM" site check road --need 8 --show patches --stats > report 2> stats
+check "$(cat report)" '-500000 -500000 -497 -501 2497500 needs 8
+500 496 500000 499996 2497495 needs 8
+17 17 21 17 5 needs 2
+4995000 of 4999985 cells short of 8 passes'
+read -r _ blocks_read _ < stats
+[ "$blocks_read" -le 300 ] || { echo "the road took $blocks_read blocks"; exit 1; }
+check "$("$PROGRAM" site check road --need 8 | grep -c ' 8 ok$')" 4985
