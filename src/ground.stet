@@ -1,5 +1,7 @@
 // A set of cells of any shape. It's kept as stretches of rows, so a large one needn't be large in
 // memory or slow to search.
+part proofs/ground
+
 import ./zorder { Cell, Rectangle, cell_at }
 
 // Some cells of a row, both ends included.
@@ -32,6 +34,11 @@ pub fn are_apart(spans: [Span]) -> Bool {
 
 pub spec fn covers(spans: [Span], x: Int) -> Bool {
   any span in spans { span.left <= x <= span.right }
+}
+
+// The column that follows the first few spans of a row.
+pub spec fn end_of(spans: [Span], bounds: Rectangle) -> Int {
+  if spans.last() is some(span) { span.right + 1 } else { bounds.low.x }
 }
 
 pub spec fn Band.covers(self, x: Int, y: Int) -> Bool { @bottom <= y <= @top and covers(@spans, x) }
@@ -90,21 +97,31 @@ pub fn Ground.cell_count(self) -> i128 {
   claim result == @covered_count()
 
   var count: i128 = 0
-  for band in @bands.value {
+  for at, band in @bands.value {
+    invariant count == @covered_from(@bottom_of_first(at))
+
+    proof band_adds_its_cells(self, at)
     width = band.spans.sum(span => Int(span.right) - span.left + 1)
     count += i128(width) * (i128(band.top) - band.bottom + 1)
   }
 
+  proof later_bands_are_lower(@bands.value)
+  proof empty_rows_add_nothing(self, @bounds.low.y, @bottom_of_first(@bands.value.size))
   count
 }
 
 pub fn Ground.is_rectangle(self) -> Bool {
+  claim if result {
+    every cell: Cell { @covers(cell.x, cell.y) == @bounds.has(cell) }
+  }
+
   @bands.value == Ground.of_rectangle(@bounds).bands.value
 }
 
 // Returns the cells that it has in this row.
 pub fn Ground.row(self, y: Int) -> [Span] {
   claim are_apart(result)
+  claim every span in result { @bounds.low.x <= span.left and span.right <= @bounds.high.x }
   claim every x: Int { covers(result, x) == @covers(x, y) }
 
   bands = @bands_down_from(y)
@@ -122,6 +139,18 @@ pub fn Ground.meets(self, rectangle: Rectangle) -> Bool {
   claim result == any cell: Cell { rectangle.has(cell) and @covers(cell.x, cell.y) }
 
   Rectangle { low, high } = rectangle
+  prove every band in @bands.value {
+    every span in band.spans {
+      shared = Cell { x: max(span.left, low.x), y: max(band.bottom, low.y) }
+      if band.bottom <= high.y
+          and low.y <= band.top
+          and span.left <= high.x
+          and low.x <= span.right {
+        rectangle.has(shared) and @covers(shared.x, shared.y)
+      }
+    }
+  }
+
   if high.x < @bounds.low.x or low.x > @bounds.high.x { return false }
   for band in @bands_down_from(high.y) {
     if band.top < low.y { break }

@@ -77,3 +77,10 @@ pub proof fn rows_follow_on(plan: Plan, y: Int) {
   require plan.is_at(plan.survey.ground.bounds.high.x + 1, y)
   claim plan.is_at(plan.survey.ground.bounds.low.x, y - 1)
 }
+
+// There's nothing to pass in a part of a row that's off the ground.
+pub proof fn gaps_are_passed(plan: Plan, y: Int, from: Int, to: Int) {
+  require plan.is_at(from, y), from <= to
+  require every x in from..to { not plan.survey.ground.covers(x, y) }
+  claim plan.is_at(to, y)
+}

@@ -2,7 +2,7 @@
 part report_text, proofs/report
 
 import io
-import ./ground as grounds { Ground, Span, reach_into }
+import ./ground as grounds { Ground, end_of, reach_into }
 import ./patches { Patch }
 import ./plan as plans { Plan }
 import ./short_ground
@@ -50,21 +50,39 @@ fn list_cells(survey: Survey, need: Need, view: View) {
     invariant identical(plan.survey, survey) and plan.is_at(low.x, y - 1)
     invariant io.printed() == listing(survey, need, view, y)
 
-    for span in survey.ground.row(y) { list_span(edit plan, span, y, need, view) }
+    list_row(survey, edit plan, y, need, view)
     proof plans.rows_follow_on(plan, y)
   }
 }
 
-fn list_span(edit plan: Plan, span: Span, y: Int, need: Need, view: View) {
-  for x in Int(span.left)..Int(span.right) + 1 {
-    total = plan.take_total(Cell { x: i32(x), y: i32(y) })
-    missing = shortfall(total, need)
-    if missing > 0 {
-      Console.print("{x} {y} {total} needs {missing}")
-    } else if view is :cells {
-      Console.print("{x} {y} {total} ok")
+fn list_row(survey: Survey, edit plan: Plan, y: Int, need: Need, view: View) {
+  spec bounds = survey.ground.bounds
+  proved require identical(plan.survey, survey) and plan.is_at(bounds.low.x, y)
+  claim identical(plan.survey, survey) and plan.is_at(bounds.high.x + 1, y)
+  claim io.printed() == row_listing(survey, need, view, y, bounds.high.x + 1)
+
+  spans = survey.ground.row(y)
+  proof grounds.later_spans_are_to_the_right(spans)
+  for at, span in spans {
+    invariant identical(plan.survey, survey) and plan.is_at(end_of(spans[..at], bounds), y)
+    invariant io.printed() == row_listing(survey, need, view, y, end_of(spans[..at], bounds))
+
+    proof gaps_are_skipped(plan, need, view, y, end_of(spans[..at], bounds), span.left)
+    for x in Int(span.left)..Int(span.right) + 1 {
+      invariant identical(plan.survey, survey) and plan.is_at(x, y)
+      invariant io.printed() == row_listing(survey, need, view, y, x)
+
+      total = plan.take_total(Cell { x: i32(x), y: i32(y) })
+      missing = shortfall(total, need)
+      if missing > 0 {
+        Console.print("{x} {y} {total} needs {missing}")
+      } else if view is :cells {
+        Console.print("{x} {y} {total} ok")
+      }
     }
   }
+
+  proof gaps_are_skipped(plan, need, view, y, end_of(spans, bounds), bounds.high.x + 1)
 }
 
 // Each row starts with its y. A cell is a dot if it's finished, or else the passes that it needs.
@@ -99,7 +117,11 @@ fn draw_map(survey: Survey, need: Need) {
 }
 
 fn list_patches(found: [Patch]) {
-  for patch in found {
+  claim io.printed() == found.flat_map(patch_line)
+
+  for at, patch in found {
+    invariant io.printed() == found[..at].flat_map(patch_line)
+
     Rectangle { low, high } = patch.bounds
     Console.print("{low.x} {low.y} {high.x} {high.y} {patch.cell_count} needs {patch.most_missing}")
   }

@@ -278,14 +278,35 @@ pub fn query(folder: Folder, rectangle: Rectangle, includes_open: Bool) -> Surve
 
 // Does what a query does, for an area's cells. The area and the passes are those of one manifest.
 pub fn check(folder: Folder, name: Str, includes_open: Bool) -> Survey {
+  claim never uses files except [files.read]
+  claim before load(from) { from.name == folder.name }
+  claim before runs.open(_, _, window) {
+    last tracing.ground_of returned some(ground) and window.matches(ground)
+  }
+
+  claim if succeeds {
+    last load returned manifest
+      and last areas.read(from, area) returned shape
+      and last tracing.ground_of(traced) returned ground
+      and from.name == folder.name
+      and manifest.areas.get(name) == area
+      and traced == shape
+      and ground == result.ground
+      and result.follows(folder, manifest, includes_open)
+  }
+
   var manifest = load(folder)
   loop {
+    invariant last load returned latest and identical(latest, manifest)
+
     area = manifest.area(name)
     shape = try_read_area(folder, edit manifest, name, area) else continue
     ground = tracing.ground_of(shape) else panic("an area with no cells was saved")
 
     // Tracing can take a while. If each try began with it, a busy store might outrun them all.
     while manifest.areas.get(name) == area {
+      invariant last load returned latest and identical(latest, manifest)
+
       return try_survey(folder, edit manifest, ground, includes_open) else continue
     }
   }

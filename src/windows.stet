@@ -18,6 +18,13 @@ pub spec fn Window.matches(self, ground: Ground) -> Bool {
 pub fn Window.of(ground: Ground) -> Window {
   claim result.matches(ground)
 
+  prove every key: u64 {
+    ground.bounds.frame().has(key) == ground.bounds.has(cell_at(key))
+  } by {
+    zorder.keys_match_cells(cell_at(key), key)
+    zorder.frame_matches_rectangle(ground.bounds, cell_at(key))
+  }
+
   if ground.is_rectangle() { :rectangular(ground.bounds.frame()) } else { :shaped(ground) }
 }
 
@@ -46,8 +53,22 @@ pub fn Window.next_key(self, from: u64) -> u64? {
 // Each stretch of keys that misses the ground is passed over whole, and the next is at least twice
 // its size. Within one that meets it, the stretches start small again.
 fn next_key_of(ground: Ground, from: u64) -> u64? {
+  claim if result is some(next) { next >= from and ground.covers_key(next) }
+  claim every key: u64 {
+    if key >= from and ground.covers_key(key) { result is some(next) and next <= key }
+  }
+
+  claim terminates
+
   var start = from
   while not ground.has(cell_at(start)) {
+    invariant start >= from
+    invariant every key: u64 {
+      if from <= key < start { not ground.covers_key(key) }
+    }
+
+    decreases u64.max_value() - start
+
     last_passed = if ground.meets(stretch_from(start)) { start } else { end_of_stretch(start) }
     start = try last_passed.checked_add(1)
   }

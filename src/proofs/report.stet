@@ -1,5 +1,16 @@
-// Why the summary needn't look at every cell.
+// Why a listing and the summary needn't look at every cell.
 part of report
+
+proof fn gaps_are_skipped(plan: Plan, need: Need, view: View, y: Int, from: Int, to: Int) {
+  require plan.is_at(from, y), plan.survey.ground.bounds.low.x <= from <= to
+  require every x in from..to { not plan.survey.ground.covers(x, y) }
+  claim plan.is_at(to, y)
+  claim row_listing(plan.survey, need, view, y, to) == row_listing(plan.survey, need, view, y, from)
+  decreases to - from
+
+  plans.gaps_are_passed(plan, y, from, to)
+  if from < to { gaps_are_skipped(plan, need, view, y, from, to - 1) }
+}
 
 proof fn each_entry_finishes_one_cell(cells: [Total], ground: Ground, need: Need) {
   require cells.strictly_sorted((a, b) => a.key < b.key)
