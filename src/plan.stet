@@ -14,7 +14,7 @@ pub type Plan {
   )
   claim every total: Total { @rolled.has(total) == @survey.totals.cells.has(total) }
 
-spec fn comes_before(cell: Cell, x: Int, y: Int) -> Bool {
+pub spec fn comes_before(cell: Cell, x: Int, y: Int) -> Bool {
   cell.y > y or (cell.y == y and cell.x < x)
 }
 
@@ -53,6 +53,19 @@ pub fn Plan.new(survey: Survey) -> Plan {
 // Returns the first cell that has any passes, of those that it has yet to pass.
 pub fn Plan.next_rolled(self) -> Cell? { cell_at((try @rolled.get(@next)).key) }
 
+// No cell between the one that it's at and the next rolled one has any passes.
+pub proof fn skips_only_unrolled(plan: Plan, x: Int, y: Int) {
+  require plan.is_at(x, y)
+  claim every cell: Cell {
+    comes_before(cell, x, y)
+      or plan.survey.totals.count_at(cell.key()) == 0
+      or (plan.next_rolled() is some(next) and not comes_before(cell, next.x, next.y))
+  } by {
+    totals.entries_are_the_totals(plan.survey.totals, cell.key())
+    zorder.keys_match_cells(cell, cell.key())
+  }
+}
+
 // Returns the total of the cell that it's at, and moves to the right.
 pub fn Plan.take_total(edit self, cell: Cell) -> Size {
   proved require @is_at(cell.x, cell.y)
@@ -83,4 +96,12 @@ pub proof fn gaps_are_passed(plan: Plan, y: Int, from: Int, to: Int) {
   require plan.is_at(from, y), from <= to
   require every x in from..to { not plan.survey.ground.covers(x, y) }
   claim plan.is_at(to, y)
+}
+
+// Nor is there in the rows above the next rolled cell.
+pub proof fn unrolled_rows_are_passed(plan: Plan, x: Int, from: Int, to: Int) {
+  require plan.is_at(x, from), to <= from
+  require to == from or if plan.next_rolled() is some(next) { next.y <= to }
+  require x == plan.survey.ground.bounds.low.x
+  claim plan.is_at(x, to)
 }

@@ -7,7 +7,7 @@ spec fn Ground.covered_from(self, row: Int) -> Int {
 }
 
 // The lowest row that the first few bands reach.
-spec fn Ground.bottom_of_first(self, band_count: Int) -> Int {
+pub spec fn Ground.bottom_of_first(self, band_count: Int) -> Int {
   if @bands.value.get(band_count - 1) is some(band) { band.bottom } else { @bounds.high.y + 1 }
 }
 
