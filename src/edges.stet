@@ -12,12 +12,25 @@ pub fn Edge.between(from: Cell, to: Cell, ring: Size) -> Edge {
   }
 }
 
+// Positive if the point is to the right of the edge's line, and zero if it's on that line.
+spec fn Edge.side(self, x: Int, y: Int) -> Int {
+  (x - @bottom.x) * (@top.y - @bottom.y) - (y - @bottom.y) * (@top.x - @bottom.x)
+}
+
 // The cells from `start` up to `end` are on the edge, if there are any. `turn` is what the edge
 // adds to the ring's winding round the cells from `end` on.
 pub data Crossing { start: Int, end: Int, turn: Int }
 
 pub fn Edge.crossing(self, y: Int) -> Crossing {
   require @bottom.y <= y <= @top.y
+  claim every x: Int {
+    (result.start <= x < result.end)
+      == (@side(x, y) == 0 and min(@top.x, @bottom.x) <= x <= max(@top.x, @bottom.x))
+  }
+
+  claim every x: Int {
+    if @top.y > @bottom.y { (x >= result.end) == (@side(x, y) > 0) }
+  }
 
   if @rise() == 0 {
     return Crossing { start: min(@top.x, @bottom.x), end: Int(max(@top.x, @bottom.x)) + 1, turn: 0 }
@@ -33,6 +46,8 @@ pub fn Edge.crossing(self, y: Int) -> Crossing {
 // Returns the lowest row down to which the crossing stays as it is in row `y`.
 pub fn Edge.last_alike_row(self, y: Int) -> Int {
   require @bottom.y <= y <= @top.y
+  claim @bottom.y <= result <= y
+  claim every row in result..y { @crossing(row) == @crossing(y) }
 
   if y == @bottom.y { return y }
   if @run() == 0 { return Int(@bottom.y) + 1 }
