@@ -17,19 +17,32 @@ spec fn Edge.side(self, x: Int, y: Int) -> Int {
   (x - @bottom.x) * (@top.y - @bottom.y) - (y - @bottom.y) * (@top.x - @bottom.x)
 }
 
+pub spec fn Edge.has(self, x: Int, y: Int) -> Bool {
+  @side(x, y) == 0
+    and @bottom.y <= y <= @top.y
+    and min(@top.x, @bottom.x) <= x <= max(@top.x, @bottom.x)
+}
+
+// An edge adds to its ring's winding if it crosses a ray that goes left from just below the point.
+pub spec fn Edge.turn_round(self, x: Int, y: Int) -> Int {
+  if @bottom.y < y <= @top.y and @side(x, y) > 0 { @direction } else { 0 }
+}
+
+pub spec fn Edge.is_alike_in(self, row: Int, y: Int) -> Bool {
+  every x: Int {
+    @has(x, row) == @has(x, y) and @turn_round(x, row) == @turn_round(x, y)
+  }
+}
+
 // The cells from `start` up to `end` are on the edge, if there are any. `turn` is what the edge
 // adds to the ring's winding round the cells from `end` on.
 pub data Crossing { start: Int, end: Int, turn: Int }
 
 pub fn Edge.crossing(self, y: Int) -> Crossing {
   require @bottom.y <= y <= @top.y
+  claim every x: Int { @has(x, y) == (result.start <= x < result.end) }
   claim every x: Int {
-    (result.start <= x < result.end)
-      == (@side(x, y) == 0 and min(@top.x, @bottom.x) <= x <= max(@top.x, @bottom.x))
-  }
-
-  claim every x: Int {
-    if @top.y > @bottom.y { (x >= result.end) == (@side(x, y) > 0) }
+    @turn_round(x, y) == if x >= result.end { result.turn } else { 0 }
   }
 
   if @rise() == 0 {
@@ -47,7 +60,7 @@ pub fn Edge.crossing(self, y: Int) -> Crossing {
 pub fn Edge.last_alike_row(self, y: Int) -> Int {
   require @bottom.y <= y <= @top.y
   claim @bottom.y <= result <= y
-  claim every row in result..y { @crossing(row) == @crossing(y) }
+  claim every row in result..=y { @is_alike_in(row, y) } by { prove @crossing(row) == @crossing(y) }
 
   if y == @bottom.y { return y }
   if @run() == 0 { return Int(@bottom.y) + 1 }

@@ -82,6 +82,15 @@ pub fn Ground.of_bands(take bands: List<Band>) -> Ground? {
     (old bands).is_empty()
   }
 
+  // The bounds are the smallest that hold the cells.
+  claim if result is some(ground) {
+    Rectangle { low, high } = ground.bounds
+    (old bands).any(band => band.top == high.y)
+      and (old bands).any(band => band.bottom == low.y)
+      and (old bands).any(band => covers(band.spans, low.x))
+      and (old bands).any(band => covers(band.spans, high.x))
+  }
+
   left = try bands.map(band => band.spans[0].left).min()
   right = try bands.map(band => band.spans[band.spans.size - 1].right).max()
   bounds = Rectangle {
