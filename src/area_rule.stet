@@ -14,6 +14,21 @@ spec fn is_in_area(rings: [Ring], edges: [Edge], x: Int, y: Int) -> Bool {
     }
 }
 
+// Each ring's edges, one ring after another.
+spec fn sides_of(rings: [Ring]) -> [Edge] {
+  last = rings.last() else return []
+  sides_of(rings[..rings.size - 1]) + sides_from(last.corners, last.corners.size, rings.size - 1)
+}
+
+// Each of the first few corners is joined to the next, and a ring's last corner to its first.
+spec fn sides_from(corners: [Cell], count: Int, ring: Int) -> [Edge] {
+  decreases count
+
+  (some(from), some(number)) = (corners.get(count - 1), Size.of(ring)) else return []
+  to = corners.get(count) else corners[0]
+  sides_from(corners, count - 1, ring) + [Edge.between(from, to, number)]
+}
+
 // How often a ring winds round a point.
 spec fn winding(edges: [Edge], ring: Int, x: Int, y: Int) -> Int {
   edges.sum(edge => if edge.ring == ring { edge.turn_round(x, y) } else { 0 })

@@ -5,6 +5,10 @@ import ./zorder { Cell }
 pub data Edge { top: Cell, bottom: Cell, direction: Int, ring: Size } where top.y >= bottom.y
 
 pub fn Edge.between(from: Cell, to: Cell, ring: Size) -> Edge {
+  claim result.ring == ring
+  claim (result.direction == 1 and result.bottom == from and result.top == to)
+    or (result.direction == -1 and result.top == from and result.bottom == to)
+
   if to.y > from.y {
     Edge { top: to, bottom: from, direction: 1, ring }
   } else {

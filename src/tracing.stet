@@ -11,7 +11,7 @@ import ./zorder { Cell }
 pub fn ground_of(shape: Shape) -> Ground? {
   claim every cell: Cell {
     (result is some(traced) and traced.covers(cell.x, cell.y))
-      == is_in_area(shape.rings, edges_of(shape.rings), cell.x, cell.y)
+      == is_in_area(shape.rings, sides_of(shape.rings), cell.x, cell.y)
   }
 
   var edges = edges_of(shape.rings)
@@ -84,9 +84,15 @@ fn trace_bands(rings: [Ring], edges: [Edge]) -> List<Band> {
 }
 
 fn edges_of(rings: [Ring]) -> List<Edge> {
+  claim result == sides_of(rings)
+
   var edges = List<Edge>()
   for number, ring in rings {
+    invariant edges == sides_of(rings[..number])
+
     for at, corner in ring.corners {
+      invariant edges == sides_of(rings[..number]) + sides_from(ring.corners, at, number)
+
       edges.push(Edge.between(corner, ring.corners[(at + 1) % ring.corners.size], number))
     }
   }
