@@ -114,7 +114,6 @@ pub fn Ground.cell_count(self) -> i128 {
     count += i128(width) * (i128(band.top) - band.bottom + 1)
   }
 
-  proof later_bands_are_lower(@bands.value)
   proof empty_rows_add_nothing(self, @bounds.low.y, @bottom_of_first(@bands.value.size))
   count
 }

@@ -43,10 +43,7 @@ pub fn Index.next_block(self, window: Window, from: Size) -> Size? {
     decreases @blocks.size - next
 
     target = try window.next_key(@blocks[next].first_key)
-    if target <= @blocks[next].last_key {
-      prove @blocks[next].spans(target)
-      return next
-    }
+    if target <= @blocks[next].last_key { return next }
 
     next += 1 + @blocks[next + 1..].partition_point(block => block.last_key < target)
   }

@@ -70,11 +70,7 @@ pub fn Grouper.add_strip(edit self, pieces: [Piece]) {
   }
 
   var strip = List<Placed>(), first = 0
-  for at, piece in pieces {
-    invariant every lack: Lack {
-      lack.times_among(@fragments) == lack.times_among(old @fragments) + lack.times_in(pieces[..at])
-    }
-
+  for piece in pieces {
     while @above.get(first) is some(upper) and Int(upper.cells.high.x) + 1 < piece.cells.low.x {
       first += 1
     }
@@ -125,10 +121,6 @@ pub fn Grouper.patches(edit self) -> List<Patch> {
 
   var patches = List<Patch>(), positions = List<Size>()
   for at, fragment in @fragments {
-    invariant every lack: Lack {
-      lack.times_among(patches) == lack.times_among(@fragments[..at])
-    }
-
     // A set's root is its earliest fragment, so it has no position yet only if it's this one.
     positions.push(add_to(edit patches, positions.get(@joined.find(at)), fragment))
   }

@@ -47,6 +47,7 @@ fn list_cells(survey: Survey, need: Need, view: View) {
   Rectangle { low, high } = survey.ground.bounds
   var plan = Plan.new(survey)
   for y in reverse Int(low.y)..Int(high.y) + 1 {
+    // The plan has passed just the rows that have been printed.
     invariant identical(plan.survey, survey) and plan.is_at(low.x, y - 1)
     invariant io.printed() == listing(survey, need, view, y)
 

@@ -93,10 +93,10 @@ fn take_strip(edit plan: Plan, spans: [Span], bottom: i32, top: i32, need: Int) 
 
   proof ground.later_bands_are_lower(plan.survey.ground.bands.value)
   proof ground.later_spans_are_to_the_right(spans)
-  prove every x: Int { plan.survey.ground.covers(x, top) == covers(spans, x) }
   spec bounds = plan.survey.ground.bounds
   var pieces = List<Piece>()
   for at, span in spans {
+    // The plan has passed the earlier spans, and the pieces have each of their short cells once.
     invariant identical(plan.survey, old plan.survey)
     invariant plan.is_at(end_of(spans[..at], bounds), top) and is_strip(plan, bottom, top)
     invariant every lack: Lack {

@@ -345,9 +345,9 @@ fn survey(edit merger: Merger, ground: Ground, shifts_left_out: Size) -> Survey 
   var totals = Totals.new()
   while merger.next_batch() is some(batch) {
     invariant totals.counted == merger.given
-
-    // The merger is still reading the same files, through the same window.
     invariant merger.window == old merger.window and merger.extra.is_empty()
+
+    // The merger is still reading the same files.
     invariant every stored: List<RunFile> {
       if (old merger).follows(stored) and are_on_disk(stored) { merger.follows(stored) }
     }

@@ -36,14 +36,9 @@ fn trace_bands(rings: [Ring], edges: [Edge]) -> List<Band> {
   while next < edges.size or not met.is_empty() {
     invariant next <= edges.size and met == edges[..next].filter(edge => edge.bottom.y <= y)
     invariant every unmet in edges[next..] { unmet.top.y <= y }
-    invariant tallies.size == rings.size and tallies.all(tally => tally == Tally {})
-    invariant bands.all(band => band.bottom <= band.top)
     invariant has_rows_above(y, bands, rings, edges)
 
     while next < edges.size and edges[next].top.y >= y {
-      invariant next <= edges.size and met == edges[..next].filter(edge => edge.bottom.y <= y)
-      invariant every unmet in edges[next..] { unmet.top.y <= y }
-
       met.push(edges[next])
       next += 1
     }
@@ -51,7 +46,6 @@ fn trace_bands(rings: [Ring], edges: [Edge]) -> List<Band> {
     // The rows are alike until an edge begins, ends or moves.
     var bottom = if next < edges.size { Int(edges[next].top.y) + 1 } else { Int(i32.min_value()) }
     for at, edge in met {
-      invariant bottom <= y and every unmet in edges[next..] { unmet.top.y < bottom }
       invariant every earlier in met[..at] {
         every row in bottom..=y { earlier.is_alike_in(row, y) }
       }
@@ -76,8 +70,6 @@ fn trace_bands(rings: [Ring], edges: [Edge]) -> List<Band> {
 
   prove every cell: Cell {
     if cell.y <= y { not is_in_area(rings, edges, cell.x, cell.y) }
-  } by {
-    met_edges_decide(rings, edges, next, met, y, cell)
   }
 
   bands
@@ -88,8 +80,6 @@ fn edges_of(rings: [Ring]) -> List<Edge> {
 
   var edges = List<Edge>()
   for number, ring in rings {
-    invariant edges == sides_of(rings[..number])
-
     for at, corner in ring.corners {
       invariant edges == sides_of(rings[..number]) + sides_from(ring.corners, at, number)
 

@@ -62,7 +62,6 @@ fn next_key_of(ground: Ground, from: u64) -> u64? {
 
   var start = from
   while not ground.has(cell_at(start)) {
-    invariant start >= from
     invariant every key: u64 {
       if from <= key < start { not ground.covers_key(key) }
     }

@@ -45,12 +45,7 @@ proof fn alike_rows_add_up(ground: Ground, from: Int, to: Int, width: Int) {
   claim ground.covered_from(from) == ground.covered_from(to) + width * (to - from)
   decreases to - from
 
-  if from < to {
-    alike_rows_add_up(ground, from + 1, to, width)
-    end = ground.bounds.high.y + 1
-    prove range_list(from, end) == [from] + range_list(from + 1, end)
-    prove ground.covered_from(from) == ground.covered_in_row(from) + ground.covered_from(from + 1)
-  }
+  if from < to { alike_rows_add_up(ground, from + 1, to, width) }
 }
 
 spec fn width_of(spans: [Span]) -> Int { spans.sum(span => span.right - span.left + 1) }
@@ -61,7 +56,6 @@ proof fn spans_cover_their_width(spans: [Span], from: Int, to: Int) {
 
   if spans.last() is some(last) {
     earlier = spans[..spans.size - 1]
-    later_spans_are_to_the_right(spans)
     spans_cover_their_width(earlier, from, last.left)
     (before, within, after) = (
       range_list(from, last.left),
@@ -71,7 +65,6 @@ proof fn spans_cover_their_width(spans: [Span], from: Int, to: Int) {
     prove range_list(from, to) == before + within + after
     prove before.count(x => covers(spans, x)) == before.count(x => covers(earlier, x))
     prove within.count(x => covers(spans, x)) == within.size
-    prove after.count(x => covers(spans, x)) == 0
   }
 }
 

@@ -87,10 +87,7 @@ proof fn tallies_decide(rings: [Ring], steps: [Step], tallies: [Tally], at: Size
     tallies[ring].winding == winding_by(steps, ring, x)
       and tallies[ring].edges == edges_by(steps, ring, x)
   } by {
-    prove steps == steps[..at] + steps[at..]
     prove winding_by(steps[at..], ring, x) == 0 and edges_by(steps[at..], ring, x) == 0
-    prove winding_by(steps[..at], ring, x) == tallies[ring].winding
-    prove edges_by(steps[..at], ring, x) == tallies[ring].edges
   }
 
   prove every kind: Kind {
