@@ -97,6 +97,11 @@ claim before areas.remove(folder, id) {
   last store.save(into, saved) returned _ and into.name == folder.name and not saved.lists_area(id)
 }
 
+// No area is lost or altered, unless it's the one that's being saved or forgotten.
+claim before store.save(_, now) inside store.change, store.create {
+  not store.load called or (last store.load returned was and store.keeps_other_areas(was, now))
+}
+
 // Keeps road roller passes in the folder STORE, and reports how well the ground is compacted.
 data Options { store: cli.File, command: Command }
 

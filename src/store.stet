@@ -432,6 +432,13 @@ pub spec fn lists_only_durable_areas(folder: Folder, was: Manifest, now: Manifes
   }
 }
 
+// Whether each area is as it was, but for one that this change was asked to save or forget.
+pub spec fn keeps_other_areas(was: Manifest, now: Manifest) -> Bool {
+  identical(now.areas, was.areas)
+    or (last Manifest.put_area(_, name) returned _ and changes_only_area(was, now, name))
+    or (last Manifest.forget_area(_, name) returned _ and changes_only_area(was, now, name))
+}
+
 // Every change to a store goes through here, one at a time. It saves even a manifest that hasn't
 // changed, since whoever wrote that one may have been killed before it was durable.
 fn change<E>(folder: Folder, update: fn(edit Manifest) fails E) {
