@@ -38,11 +38,30 @@ again. Give each roller in a shift its own numbers.
 | `query X1 Y1 X2 Y2 --need N` | Prints `X Y TOTAL` and a verdict for each cell between two corners, edges included, top row first |
 | `merge` | Merges the sealed shifts' files into one. Seals merge as needed, so this is optional |
 | `shifts` | Lists each shift, whether it's sealed, and how many passes it has |
+| `area NAME [FILE]` | Saves an area from a file, or from standard input, in place of any that has this name. The line that it prints is the confirmation |
+| `check NAME --need N` | Reports as a query does, with the same options, on just the area's cells |
+| `areas` | Lists each area and how many cells it has, oldest first |
+| `forget NAME` | Removes an area |
 
-A query counts only sealed shifts, unless it has `--include-open`. `--show short` lists just the
+A report counts only sealed shifts, unless it has `--include-open`. `--show short` lists just the
 cells that need more, and `--show summary` just how many. `--show map` draws a dot for a finished
-cell, and otherwise the passes that it needs, with `+` for over nine. `--stats` says how many blocks
-were read.
+cell, and otherwise the passes that it needs, with `+` for over nine. A cell outside the area is a
+space. `--stats` says how many blocks were read.
+
+`--show patches` groups the short cells that are joined by sides or corners, and prints
+`X1 Y1 X2 Y2 COUNT needs MOST` for each group, largest first. That's its lowest X and Y, its highest,
+its number of cells, and the most passes that any of them lacks.
+
+Each line of an area's file is `outline` or `hole`, and then three or more corners `X Y` of a ring.
+The area is every cell that an outline winds round or has on its edge, less those that are inside a
+hole and not on that hole's edge. No two corners may be over 1000000 apart in X or Y.
+
+    $ echo 'outline 0 0 2 0 0 1' | roller site area ramp
+    ramp: 4 cells
+    $ roller site check ramp --need 2 --show patches
+    0 1 0 1 1 needs 1
+    2 0 2 0 1 needs 1
+    2 of 4 cells short of 2 passes
 
 The exit code is 1 for a refusal, 2 for a bad command line, 3 for a damaged store, 4 if a file can't
 be read or written, and 101 for lost output or a failed internal check.
@@ -57,31 +76,49 @@ Z-order, in checksummed blocks of 1,024, and an index of the blocks. A query wor
 inside its rectangle, and jumps to that block. A change writes a new run, replaces the manifest in
 one step, and then removes the old runs. Changes take turns, and queries don't wait for them.
 
+An area is a checksummed file of its rings, which the manifest lists and replaces as it does a run. A
+check follows the rings' edges down the rows to find the area's stretches of cells, and jumps to the
+next key that lies in one. Patches take the unrolled ground between rolled cells in whole rectangles.
+
 A typical pass takes 3 bytes. On a 4-core machine, 20 million passes took 3 s and 600 MB to record.
 With 40 million in the store, an 11 by 11 query read 6 of 39,063 blocks in 6 ms, and a report on all
 4 million cells took 0.8 s and 185 MB. `record` holds its log in memory and rewrites its shift's
 file, and a query holds its rectangle's totals.
 
+Saving or checking an area takes time and memory for each row in which its shape changes, and for
+each edge that crosses that row. A square a million cells wide took 0.01 s to save, or to show as
+patches. A road that slants across a million rows took 0.2 s and 70 MB, and twenty such roads in one
+area took 2.5 s and 290 MB.
+
 ## How sure it is
 **Proved**
 - A rectangle has just the cells between its corners, edges included. Every cell has a key of its
   own, and a key passes the rectangle test exactly when its cell is inside.
+- An area has just the cells that `src/area_rule.stet` gives for its rings: those that an outline
+  winds round or has on an edge, less those inside a hole and not on its edge.
 - A query counts each pass that its manifest's runs hold in the rectangle once, for that pass's own
-  cell, and counts nothing else. It reads only blocks that span a key of the rectangle.
-- A report prints exactly what `src/report_text.stet` says, in all four views. Each cell is judged
-  once, by its own total, and the summary counts every cell that's short, rolled or not. If the
-  counting fails, no report is printed.
+  cell, and counts nothing else. It reads only blocks that span a key of the rectangle. A check does
+  the same for its area, and takes the area and the runs from one manifest.
+- A report prints exactly what `src/report_text.stet` says. Each cell of the rectangle or the area is
+  judged once, by its own total, and no other cell is. The summary counts every cell that's short,
+  rolled or not. If the counting fails, no report is printed.
+- Every short cell is in exactly one patch, and no other cell is in any. A patch's corners, and the
+  most that it lacks, are those of its cells. Which cells share a patch is only tested.
 - A new run has exactly the passes that went into it, each once, in a form that reads back. For a
   merge, those are the passes of the runs that it replaces. For `record`, they're the shift's earlier
   passes and the log's.
 - No command changes the sealed runs, except to add the run of the shift that it seals, or to put a
   merged run in the place of its inputs. Recording, sealing or discarding a shift leaves every other
   shift's entry as it was.
+- Saving or forgetting an area leaves every shift, every sealed run and every other area as it was.
+  No other command changes an area.
 - A command opens its store's folder once, and reaches the store's files only through that. So it
   can't stray into another store that takes the same name.
 - Two shifts never share a number, and no run is written under an id that a manifest has listed.
 - A run is saved durably before a manifest lists it, and removed only after a manifest that doesn't
   list it was. A seal is confirmed only after a manifest that has it sealed was saved durably.
+- An area's file follows the same rules as a run's, and its line is printed only after a manifest that
+  lists it was saved durably.
 
 **Where the proofs stop**
 - What they say about stored passes supposes that each file still has the bytes that were written
@@ -95,19 +132,23 @@ file, and a query holds its rectangle's totals.
   succeeds is only tested.
 
 **Checked on every call**
-- Each manifest, index and block that's read matches its checksum. A manifest's shift numbers
-  ascend, and its next number and next run id are above all those in use.
+- Each manifest, index, block and area that's read matches its checksum. A manifest's shift numbers
+  ascend, and its next number and next ids are above all those in use.
+- Each ring that's traced closes in every row, and an area's stretches are in order and don't overlap.
 - Passes strictly ascend as they're written and as they're counted, whatever the files hold.
 - Before a change is saved, the sealed shifts' entries are as they were, and the sealed files hold
   exactly as many passes as were sealed.
 
 **Only tested**
-- Reading the command line and logs, the names of files, and what the other commands print. Whole
-  sessions are compared with a simple model in every view, on files of several blocks, at the origin
-  and in the grid's corners.
+- Reading the command line, logs and areas' files, the names of files, and what the other commands
+  print. Whole sessions are compared with a simple model in every view, on files of several blocks, at
+  the origin and in the grid's corners. So are checks of generated areas.
+- That a patch is a whole group of joined cells, its count, and the order of the patches. They're
+  compared with a model that spreads out from each short cell.
 - Surviving a kill, a power cut or a failing disk at each file operation, in simulation. That takes
   in merges that leave an older file in place, files of several blocks, and the commands that come
   after. A script sends real kills at random moments.
 - Commands that run at the same time, damaged files, and a store that's moved while it's in use.
-- That a query stays quick when it reads hundreds of files.
+- That a query stays quick when it reads hundreds of files, and that saving an area, a summary and
+  patches are quick on ground a million cells wide.
 - That a store from an earlier build can still be read.
