@@ -1,11 +1,13 @@
 # Notes
 
 ## Open questions
-- **Does a hole's rim need rolling where it lies inside another hole?** TICKET.md takes away the
-  cells "inside any hole and not on its edge". Here each hole is judged alone, so such a cell is
-  taken away. Two holes that only share an edge leave that edge in the area.
-- **Do a hole's corners count toward the limit of 1000000?** Here they do: it's for any two corners
-  in the file, even of a hole that misses every outline.
+- **Should a sealed shift ever be refiled, or refiled into?** TICKET.md doesn't list that among its
+  refusals, but rule 4 says that a sealed shift is final. So `refile` exits with 1, names the sealed
+  shift and changes nothing if FROM or TO is sealed. That goes even for a sealed FROM and a new TO,
+  and for a FROM that would add nothing to a sealed TO, just as `record` refuses an empty log there.
+- **If both shifts have the same cell and PASS number, is that one pass?** Here it is, by rule 2: it's
+  what recording the log under TO would have given. If they were really two runs that shared a
+  number, the cell's total falls by one, and a refile can't be undone.
 
 ## Rules that must always hold
 1. A report never misses a cell of my rectangle, even on an edge or a corner, and has none from
@@ -28,6 +30,10 @@
     Once an area's line is printed, it survives a kill.
 15. No area command changes any pass or shift.
 16. Saving an area, a summary and patches never go through unrolled ground cell by cell.
+17. After a refile, TO has every pass that either shift had, and no other.
+18. A refile changes no other shift, and no area.
+19. A kill during a refile leaves the store wholly as it was before, or wholly as it is after. Once
+    its line is printed, the refile survives a kill.
 
 ## Other rules
 - A pass is its shift, its number and its cell. So two rollers in one shift need different numbers,
@@ -46,18 +52,23 @@
 - A log may have blank lines and `#` comments. Its last line has to end with a newline, since a line
   that was cut short could read as another pass.
 - An empty log opens a shift with no passes, which can be sealed. A shift that was never recorded
-  can't be sealed or discarded.
+  can't be sealed, discarded or refiled.
 - A query's corners may come in any order. It exits with 0 even if cells are short, and its last line
   says how many open shifts it left out.
 - A query opens all its files at once, and each open shift has one. So `--include-open` fails with
   exit code 4 if there are more open shifts than the system lets a program have files open.
 - A seal reads its shift's file first, and refuses if it's damaged.
+- A refile reads both shifts' files. If either is damaged, it exits with 3 and changes nothing.
 - A change whose command failed or was killed before it printed may show in `shifts` or a query, and
-  yet be undone by a power cut. Running the command again makes it last.
+  yet be undone by a power cut. Running the command again makes it last. A refile, a discard or a
+  forget that already shows is refused the second time, and `init` or any other change makes it last.
 - If the merge after a seal fails, the seal stands, and the command warns and exits with 0.
 - A query or a check notices damage only in what it reads.
 - A damaged area gives exit code 3 from `areas` and from its own `check`, and stops nothing else.
   It can be saved again or forgotten.
+- Each hole is judged alone. So a cell on one hole's rim is taken away if it's inside another hole,
+  and two holes that only share an edge leave that edge in the area.
+- A hole's corners count toward the limit of 1000000, even if the hole misses every outline.
 - An area that's forgotten and then saved again goes to the end of the list.
 - STORE may be a link. If it's moved or pointed elsewhere during a command, the command finishes in
   the folder where it began. A link in the place of one of the store's files is refused.
