@@ -35,6 +35,7 @@ again. Give each roller in a shift its own numbers.
 | `record SHIFT [LOG]` | Adds all of a log, or of standard input, to a new or open shift. On a bad line it adds nothing |
 | `seal SHIFT` | Makes the shift final. The line that it prints is the confirmation, and it's safe to repeat |
 | `discard SHIFT` | Forgets a shift that isn't sealed |
+| `refile FROM TO` | Moves all of the open shift FROM's passes to the new or open shift TO, and forgets FROM. The line that it prints is the confirmation |
 | `query X1 Y1 X2 Y2 --need N` | Prints `X Y TOTAL` and a verdict for each cell between two corners, edges included, top row first |
 | `merge` | Merges the sealed shifts' files into one. Seals merge as needed, so this is optional |
 | `shifts` | Lists each shift, whether it's sealed, and how many passes it has |
@@ -42,6 +43,17 @@ again. Give each roller in a shift its own numbers.
 | `check NAME --need N` | Reports as a query does, with the same options, on just the area's cells |
 | `areas` | Lists each area and how many cells it has, oldest first |
 | `forget NAME` | Removes an area |
+
+If a log went under the wrong shift, `refile` puts it right. Each pass keeps its cell and its PASS
+number, so one that both shifts had becomes one pass. A new TO is listed last, and otherwise TO keeps
+its place. It's refused if either shift is sealed.
+
+    $ printf '8 0 1\n9 0 1\n' | roller site record teu
+    teu: 2 new, 0 repeated, 2 in the shift
+    $ roller site refile teu tue
+    tue: 2 in the shift
+    $ roller site seal tue
+    tue: sealed with 2 passes
 
 A report counts only sealed shifts, unless it has `--include-open`. `--show short` lists just the
 cells that need more, and `--show summary` just how many. `--show map` draws a dot for a finished

@@ -112,6 +112,7 @@ type Command =
   | record(shift: Name, log: cli.FileOrDash?)         // add a log of "X Y PASS" lines to a shift
   | seal(shift: Name)                                 // make a shift's passes final
   | discard(shift: Name)                              // forget a shift that isn't sealed
+  | refile(from: Name, to: Name)                      // move an open shift's passes to another
   | query(x1: i32, y1: i32, x2: i32, y2: i32, Query)  // report on the rectangle with these corners
   | merge                                             // merge the sealed shifts' files into one
   | shifts                                            // list the shifts
@@ -154,6 +155,11 @@ fn seal(folder: Folder, shift: Str) {
 
   // The seal stands whatever becomes of this.
   store.merge_newest(folder) catch e { Log.line("roller: the files weren't merged: {e}") }
+}
+
+fn refile(folder: Folder, from: Str, to: Str) {
+  pass_count = store.refile(folder, from, to)
+  Console.print("{to}: {pass_count} in the shift")
 }
 
 fn merge(folder: Folder) {
@@ -225,6 +231,7 @@ fn run(path: Path, command: Command) {
     :record(shift, log) => record(store.open_to_edit(path), shift, log?.path())
     :seal(shift) => seal(store.open_to_edit(path), shift)
     :discard(shift) => store.discard(store.open_to_edit(path), shift)
+    :refile(from, to) => refile(store.open_to_edit(path), from, to)
     :query(x1, y1, x2, y2, options) => {
       rectangle = Rectangle.between(Cell { x: x1, y: y1 }, Cell { x: x2, y: y2 })
       query(store.open_to_read(path), rectangle, options)

@@ -994,3 +994,95 @@ test "a check or a list of areas sees one moment, whatever changes while it wait
     expect answers.has(result)
   })
 }
+
+test "passes that went under the wrong shift can be refiled" with scenarios {
+  with_store(() => {
+    expect output("record mon", "0 0 1\n1 0 1\n2 0 1\n")
+      == "mon: 3 new, 0 repeated, 3 in the shift\n"
+    expect output("record mno", "0 0 2\n1 0 2\n") == "mno: 2 new, 0 repeated, 2 in the shift\n"
+    expect output("refile mno mon") == "mon: 5 in the shift\n"
+    expect run_command("s refile mno mon") == failure(1, "there's no shift mno")
+    expect output("refile mon mon-night") == "mon-night: 5 in the shift\n"
+    expect output("shifts") == "mon-night open 5\n"
+    expect output("query 0 0 2 0 --need 2 --include-open")
+      == "0 0 2 ok\n1 0 2 ok\n2 0 1 needs 1\n1 of 3 cells short of 2 passes\n"
+  })
+}
+
+test "a refile keeps a shift's place, lists a new one last, and frees the old name" with scenarios {
+  with_store(() => {
+    run_all(["record mno a.log", "record sun", "record mon", "record teu", "record wed b.log"])
+    _ = output("area mno", dot)
+    expect output("refile mno mon") == "mon: 3 in the shift\n"
+    expect output("refile teu tue") == "tue: 0 in the shift\n"
+    expect output("record mno a.log") == "mno: 3 new, 0 repeated, 3 in the shift\n"
+    expect output("shifts") == "sun open 0\nmon open 3\nwed open 2\ntue open 0\nmno open 3\n"
+    expect output("refile sun wed") == "wed: 2 in the shift\n"
+    expect output("areas") == "mno 1\n"
+  })
+}
+
+test "a refiled pass counts once, even if both shifts had it or it's sent again" with scenarios {
+  with_store(() => {
+    run_all(["record mon a.log", "record mno b.log"])
+    expect output("refile mno mon") == "mon: 4 in the shift\n"
+    expect output("record mon b.log") == "mon: 0 new, 2 repeated, 4 in the shift\n"
+    expect output("refile mon tue") == "tue: 4 in the shift\n"
+    expect output("record tue a.log") == "tue: 0 new, 3 repeated, 4 in the shift\n"
+
+    // The old name is now another shift, whose passes are its own.
+    run_all(["record mon b.log", "seal tue", "seal mon", "merge"])
+    expect output("query 0 0 0 0 --need 3") == "0 0 3 ok\n0 of 1 cells short of 3 passes\n"
+  })
+}
+
+test "a refile that's refused changes nothing, and a sealed shift stays final" with scenarios {
+  with_store(() => {
+    run_all(["record mon a.log", "seal mon", "record tue b.log", "record empty"])
+    before = whole_state.map(command => run_command(command))
+    sealed = "shift mon is sealed, so its passes are final"
+    (names, problem): (Str, Str) = each(
+      ("wed tue", "there's no shift wed"),
+      ("wed thu", "there's no shift wed"),
+      ("wed wed", "there's no shift wed"),
+      ("tue tue", "shift tue can't be refiled to itself"),
+      ("mon tue", sealed),
+      ("mon wed", sealed),
+      ("tue mon", sealed),
+      ("empty mon", sealed),
+    )
+
+    expect run_command("s refile {names}") == failure(1, problem)
+    expect whole_state.map(command => run_command(command)) == before
+  })
+}
+
+test "a refile takes two names of one word each, as the help says" with scenarios {
+  with_store(() => {
+    run_all(["record mon a.log"])
+    for names in ["", "mon", "mon ''", "mon 'two words'", "'two words' mon", "mon tue wed"] {
+      expect run_command("s refile {names}").exit_code == 2
+    }
+
+    expect output("shifts") == "mon open 3\n"
+    expect run_command("--help").stdout.contains("refile FROM TO")
+  })
+}
+
+test "a refile that meets damage in either shift changes nothing" with scenarios {
+  with_store(() => {
+    for shift in ["mon", "mno"] {
+      _ = output("record {shift}", log_text(sweep((0, 0, 32, 32), [1])))
+    }
+
+    before = whole_state.map(command => run_command(command))
+
+    // Byte 3,200 is in the second of the two blocks.
+    file = each("s/000001.run", "s/000002.run")
+    damage(file, at: 3200)
+    expect run_command("s refile mno mon") == failure(3, "the file {file} is damaged or missing")
+
+    damage(file, at: 3200)
+    expect whole_state.map(command => run_command(command)) == before
+  })
+}

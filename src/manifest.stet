@@ -61,13 +61,14 @@ pub data Shift { number: u32, state: ShiftState }
 
 pub type ShiftState = open(Run) | sealed(pass_count: Size)
 
-pub type Refusal = no_such_shift(Text) | is_sealed(Text) | no_such_area(Text)
+pub type Refusal = no_such_shift(Text) | is_sealed(Text) | same_shift(Text) | no_such_area(Text)
 
 Refusal is Shown {
   fn text(self) -> LogLine {
     match self {
       :no_such_shift(name) => "there's no shift {name}"
       :is_sealed(name) => "shift {name} is sealed, so its passes are final"
+      :same_shift(name) => "shift {name} can't be refiled to itself"
       :no_such_area(name) => "there's no area {name}"
     }
   }
@@ -182,6 +183,15 @@ pub fn Manifest.discard(edit self, name: Str) {
   if shift.state is :sealed(_) { fail Refusal.is_sealed(name) }
   proof later_shifts_have_larger_numbers(@shifts.values())
   @shifts.retain((other, _) => other != name)
+}
+
+// Returns the run that has the passes to move. A sealed shift can't lose passes or gain them.
+pub fn Manifest.run_to_refile(self, from: Str, to: Str) -> Run {
+  shift = @shifts.get(from) else fail Refusal.no_such_shift(from)
+  if from == to { fail Refusal.same_shift(from) }
+  :open(run) = shift.state else fail Refusal.is_sealed(from)
+  if @is_sealed(to) { fail Refusal.is_sealed(to) }
+  run
 }
 
 // Puts `merged` in the place of the sealed runs from position `from` on.

@@ -100,6 +100,13 @@ pub fn verify(folder: Folder, run: Run) {
   while reader.next_batch() is not none {}
 }
 
+pub fn read_passes(folder: Folder, run: Run) -> List<Pass> {
+  var reader = open(folder, run), passes = List<Pass>()
+  passes.reserve(run.pass_count)
+  while reader.next_batch() is some(batch) { passes.extend(batch) }
+  passes
+}
+
 pub fn Reader.block_count(self) -> Size { @index.blocks.size }
 
 // Returns the next few passes, which are never an empty list, or none at the end.

@@ -96,16 +96,7 @@ pub fn record(folder: Folder, shift: Str, take log: List<Pass>) -> Recorded {
 
   var set = into_set(log), recorded = Recorded { new_count: 0, shift_count: 0 }
   change(folder, (edit manifest) => {
-    (number, earlier) = manifest.shift_to_record(shift)
-    for edit pass in set { pass.shift = number }
-
-    inputs: List<Run> = if earlier is some(run) { [run] } else { [] }
-    merged = write_merged(folder, manifest, inputs, replace(edit set, [])).run
-    manifest.record(shift, merged)
-    recorded = Recorded {
-      new_count: merged.pass_count - (earlier?.pass_count else 0),
-      shift_count: merged.pass_count,
-    }
+    recorded = add_passes(folder, edit manifest, shift, replace(edit set, []))
   })
 
   recorded
@@ -113,6 +104,39 @@ pub fn record(folder: Folder, shift: Str, take log: List<Pass>) -> Recorded {
 
 spec fn is_in_log(pass: Pass, log: [Pass]) -> Bool {
   any line in log { line.key == pass.key and line.number == pass.number }
+}
+
+// Moves all of one open shift's passes to an open or new one, and returns how many that now has.
+// It's durable when this returns.
+pub fn refile(folder: Folder, from: Str, to: Str) -> Size {
+  var pass_count = 0
+  change(folder, (edit manifest) => {
+    moved = runs.read_passes(folder, manifest.run_to_refile(from, to))
+    pass_count = add_passes(folder, edit manifest, to, moved).shift_count
+    manifest.discard(from)
+  })
+
+  pass_count
+}
+
+// Gives the passes this shift's number, and merges them with its own into a new run. They have to
+// come with one shift number between them, so that they stay in order.
+fn add_passes(
+  folder: Folder,
+  edit manifest: Manifest,
+  shift: Str,
+  take set: List<Pass>,
+) -> Recorded {
+  (number, earlier) = manifest.shift_to_record(shift)
+  for edit pass in set { pass.shift = number }
+
+  inputs: List<Run> = if earlier is some(run) { [run] } else { [] }
+  merged = write_merged(folder, manifest, inputs, set).run
+  manifest.record(shift, merged)
+  Recorded {
+    new_count: merged.pass_count - (earlier?.pass_count else 0),
+    shift_count: merged.pass_count,
+  }
 }
 
 // Makes a shift final, and returns how many passes it has. It's durable when this returns.
