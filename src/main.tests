@@ -344,6 +344,7 @@ fn command_for(action: Action) -> CommandResult {
     :record(shift, log) => run_command("s record {shift}", log_text(log))
     :seal(shift) => run_command("s seal {shift}")
     :discard(shift) => run_command("s discard {shift}")
+    :refile(from, to) => run_command("s refile {from} {to}")
     :merge => run_command("s merge")
     :power_cut => {
       scenarios.power_loss()
@@ -381,6 +382,7 @@ type Step =
   | record(Day, List<(Near, Near, RunNumber)>)
   | seal(Day)
   | discard(Day)
+  | refile(Day, Day)
   | merge
   | power_cut
 
@@ -399,6 +401,7 @@ test "after any commands, reports match a simple model" (
           :record(day.name, log.map(((x, y, number)) => (Int(x), Int(y), Int(number))))
         :seal(day) => :seal(day.name)
         :discard(day) => :discard(day.name)
+        :refile(from, to) => :refile(from.name, to.name)
         :merge => :merge
         :power_cut => :power_cut
       })
@@ -441,6 +444,7 @@ type LargeStep =
   | new_sealed_shift(Patch, Runs)
   | seal(Day)
   | discard(Day)
+  | refile(Day, Day)
   | merge
   | power_cut
 
@@ -471,6 +475,7 @@ test "reports match the model when files have several blocks, anywhere on the gr
           record_and_seal(edit model, "day-{at}", sweep(site.corners(ground), by.numbers()))
         :seal(day) => act(edit model, :seal(day.name))
         :discard(day) => act(edit model, :discard(day.name))
+        :refile(from, to) => act(edit model, :refile(from.name, to.name))
         :merge => act(edit model, :merge)
         :power_cut => act(edit model, :power_cut)
       }
@@ -1084,5 +1089,23 @@ test "a refile that meets damage in either shift changes nothing" with scenarios
 
     damage(file, at: 3200)
     expect whole_state.map(command => run_command(command)) == before
+  })
+}
+
+test "a refile matches the model when both shifts have several blocks, anywhere on the grid" (
+  site: Site,
+  patch: Patch,
+  by: Runs,
+) with scenarios {
+  set_time_limit(120s)
+  with_store(() => {
+    var model = Model {}
+    for (shift, number) in [("mon", 1), ("tue", 2)] {
+      act(edit model, :record(shift, sweep(site.corners((-reach, -reach, reach, reach)), [number])))
+    }
+
+    act(edit model, :record("tue", sweep(site.corners(patch), by.numbers())))
+    act(edit model, each(:refile("mon", "tue"), :refile("tue", "mon")))
+    expect_reports_match(model, site.corners(patch), 3)
   })
 }

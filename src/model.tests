@@ -5,7 +5,13 @@ import ./area_model { Point }
 pub type Corners = (Int, Int, Int, Int)
 pub type Line = (Int, Int, Int)
 
-pub type Action = record(Text, List<Line>) | seal(Text) | discard(Text) | merge | power_cut
+pub type Action =
+  | record(Text, List<Line>)
+  | seal(Text)
+  | discard(Text)
+  | refile(Text, Text)
+  | merge
+  | power_cut
 
 data Shift { passes: Set<Line> = Set(), is_sealed: Bool = false }
 
@@ -35,6 +41,15 @@ pub fn Model.apply(edit self, action: Action) -> Text? {
       if (try @shifts.get(name)).is_sealed { return none }
       @shifts.retain((other, _) => other != name)
       ""
+    }
+    :refile(from, to) => {
+      moved = copy try @shifts.get(from)
+      if from == to or moved.is_sealed { return none }
+      edit shift = @shifts.get_or_insert(to, Shift {})
+      if shift.is_sealed { return none }
+      shift.passes.add_all(moved.passes)
+      @shifts.retain((other, _) => other != from)
+      "{to}: {@shifts[to].passes.size} in the shift\n"
     }
     :merge | :power_cut => ""
   }
