@@ -538,8 +538,13 @@ test "what a stopped command leaves behind doesn't get into a different one" wit
   set_time_limit(120s)
   with_store(() => {
     var model = tiered_store(4)
-    first: Action =
-      each(:record("wed", [(0, 0, 1), (1, 1, 1)]), :seal("tue"), :merge, :discard("tue"))
+    first: Action = each(
+      :record("wed", [(0, 0, 1), (1, 1, 1)]),
+      :seal("tue"),
+      :merge,
+      :discard("tue"),
+      :refile("tue", "wed"),
+    )
     result = simulate(() => command_for(first))
 
     var with_first = copy model
@@ -692,7 +697,13 @@ test "a command keeps to one store, even if another takes its name meanwhile" wi
     run_all(["init"])
     var first = tiered_store(4)
 
-    action: Action = each(:record("tue", [(1, 1, 1)]), :seal("tue"), :discard("tue"), :merge)
+    action: Action = each(
+      :record("tue", [(1, 1, 1)]),
+      :seal("tue"),
+      :discard("tue"),
+      :refile("tue", "wed"),
+      :merge,
+    )
     operation = each(1..=100)
     (result, swapped) =
       sim.pause_at_file_operation(operation, 1m, () => command_for(action), _ => swap_stores())
@@ -1107,5 +1118,58 @@ test "a refile matches the model when both shifts have several blocks, anywhere 
     act(edit model, :record("tue", sweep(site.corners(patch), by.numbers())))
     act(edit model, each(:refile("mon", "tue"), :refile("tue", "mon")))
     expect_reports_match(model, site.corners(patch), 3)
+  })
+}
+
+test "whatever fails, a shift is refiled whole or not at all" with scenarios {
+  set_time_limit(120s)
+  with_store(() => {
+    run_all(["record sun a.log", "seal sun", "record mon a.log", "record mno b.log"])
+    _ = output("area job", triangle)
+
+    // The files that it replaces may stay until the next change, but no manifest lists them.
+    (to, replaced): (Str, List<Text>) =
+      each(("mon", ["s/000002.run", "s/000003.run"]), ("tue", ["s/000003.run"]))
+    check_all_or_nothing("s refile mno {to}", reads: area_state, ignored_files: replaced)
+  })
+}
+
+test "a refile whose line was printed survives whatever stops the command" with scenarios {
+  set_time_limit(120s)
+  with_store(() => {
+    var model = Model {}
+    act(edit model, :record("mon", [(0, 0, 1), (1, 1, 1)]))
+    act(edit model, :record("mno", [(0, 0, 1), (2, 0, 7)]))
+    action: Action = :refile("mno", each("mon", "tue"))
+    printed = simulate(() => command_for(action).stdout)
+    scenarios.power_loss()
+
+    if printed != "" or output("shifts") != model.shift_list() { _ = model.apply(action) }
+    expect_store_matches(model)
+
+    // The next change removes any file that it left.
+    run_all(["merge"])
+    expect [1, 2, 3].count(id => has_run(id)) == model.shifts.size
+  })
+}
+
+test "a refile can run beside any command on either of its shifts" with scenarios {
+  set_time_limit(120s)
+  with_store(() => {
+    run_all(["record mon a.log", "record mno b.log"])
+    write_file("c.log", "0 1 3\n")
+    other = each(
+      "record mno c.log",
+      "record mon c.log",
+      "seal mno",
+      "seal mon",
+      "discard mon",
+      "refile mon mno",
+      "refile mno tue",
+      "query 0 0 1 1 --need 2 --include-open",
+    )
+
+    (first, second) = each(("refile mno mon", other), (other, "refile mno mon"))
+    check_concurrent("s {first}", "s {second}", reads: whole_state)
   })
 }

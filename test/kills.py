@@ -36,21 +36,30 @@ def ever_later_kills(*args):
         delay *= rng.uniform(1.1, 1.8)
 
 
-def reported_totals():
-    lines = run("query", *map(str, (-SIDE, -SIDE, SIDE, SIDE)), "--need", "1").splitlines()[:-1]
+def reported_totals(*options):
+    lines = run("query", *map(str, (-SIDE, -SIDE, SIDE, SIDE)), "--need", "1", *options).splitlines()[:-1]
     rows = (line.split() for line in lines if line.endswith("ok"))
     return {(int(x), int(y)): int(total) for x, y, total, _ in rows}
+
+
+def whole_state():
+    return run("shifts").splitlines(), reported_totals("--include-open"), run("areas")
+
+
+def write_random_log():
+    """Returns the log's distinct passes."""
+    passes = [(rng.randint(-SIDE, SIDE), rng.randint(-SIDE, SIDE), rng.randrange(4)) for _ in range(100_000)]
+    with open("log", "w") as log:
+        log.writelines(f"{x} {y} {number}\n" for x, y, number in passes)
+
+    return set(passes)
 
 
 run("init")
 sealed = collections.Counter()
 for day in range(6):
     shift = f"day-{day}"
-    passes = [(rng.randint(-SIDE, SIDE), rng.randint(-SIDE, SIDE), rng.randrange(4)) for _ in range(100_000)]
-    with open("log", "w") as log:
-        log.writelines(f"{x} {y} {number}\n" for x, y, number in passes)
-
-    distinct = set(passes)
+    distinct = write_random_log()
     for _ in ever_later_kills("record", shift, "log"):
         assert run("shifts").splitlines()[day:] in ([], [f"{shift} open {len(distinct)}"])
 
@@ -78,4 +87,21 @@ for side in (300, 400):
         assert reported_totals() == sealed, "wrong totals after saving an area"
 
 assert len(os.listdir("site")) == 3, f"files were left behind: {os.listdir('site')}"
+
+refiled = set()
+for shift in ("mon", "mno"):
+    refiled |= write_random_log()
+    run("record", shift, "log")
+
+sealed_lines = run("shifts").splitlines()[:-2]
+with_refiled = sealed + collections.Counter((x, y) for x, y, _ in refiled)
+for source, target in (("mno", "mon"), ("mon", "mon-night")):
+    before = whole_state()
+    after = (sealed_lines + [f"{target} open {len(refiled)}"], with_refiled, saved)
+    for output in ever_later_kills("refile", source, target):
+        state = whole_state()
+        if state == after:
+            break  # Another try would be refused, since the shift is gone.
+        assert state == before and not output, f"{source} was refiled in part"
+
 print(f"kills that landed: {dict(kills)}")

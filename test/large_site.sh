@@ -45,3 +45,12 @@ check "$(cat report)" '-500000 -500000 -497 -501 2497500 needs 8
 read -r _ blocks_read _ < stats
 [ "$blocks_read" -le 300 ] || { echo "the road took $blocks_read blocks"; exit 1; }
 check "$("$PROGRAM" site check road --need 8 | grep -c ' 8 ok$')" 4985
+
+# Two open shifts of 4 million passes share their first two runs, which count once after a refile.
+"$PROGRAM" site record wed log
+awk '{ print $1, $2, ($3 > 2 ? $3 + 2 : $3) }' log | "$PROGRAM" site record wde
+check "$("$PROGRAM" site refile wde wed)" 'wed: 5998000 in the shift'
+check "$("$PROGRAM" site refile wed thu)" 'thu: 5998000 in the shift'
+"$PROGRAM" site query -500 -500 499 499 --need 14 --include-open > report
+check "$(grep -c ' 14 ok$' report)" 999000
+check "$(grep -c ' 17 10 needs 4$' report)" 1000
