@@ -158,6 +158,8 @@ fn seal(folder: Folder, shift: Str) {
 }
 
 fn refile(folder: Folder, from: Str, to: Str) {
+  claim before Console.print(_) { store.refile(folder, from, to) returned _ }
+
   pass_count = store.refile(folder, from, to)
   Console.print("{to}: {pass_count} in the shift")
 }

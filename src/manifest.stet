@@ -187,6 +187,9 @@ pub fn Manifest.discard(edit self, name: Str) {
 
 // Returns the run that has the passes to move. A sealed shift can't lose passes or gain them.
 pub fn Manifest.run_to_refile(self, from: Str, to: Str) -> Run {
+  claim succeeds == (@open_run(from) is not none and from != to and not @is_sealed(to))
+  claim if succeeds { @open_run(from) == result }
+
   shift = @shifts.get(from) else fail Refusal.no_such_shift(from)
   if from == to { fail Refusal.same_shift(from) }
   :open(run) = shift.state else fail Refusal.is_sealed(from)
@@ -246,6 +249,13 @@ pub fn keeps_sealed_shifts(was: Manifest, now: Manifest) -> Bool {
 pub spec fn keeps_other_shifts(was: Manifest, now: Manifest, name: Str) -> Bool {
   every other: Text {
     other == name or now.shifts.get(other) == was.shifts.get(other)
+  }
+}
+
+// Whether every area, every sealed run and every shift but these two is as it was.
+pub spec fn changes_only_shifts(was: Manifest, now: Manifest, a: Str, b: Str) -> Bool {
+  identical(now.areas, was.areas) and now.sealed_runs == was.sealed_runs and every other: Text {
+    other == a or other == b or now.shifts.get(other) == was.shifts.get(other)
   }
 }
 

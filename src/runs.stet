@@ -101,9 +101,30 @@ pub fn verify(folder: Folder, run: Run) {
 }
 
 pub fn read_passes(folder: Folder, run: Run) -> List<Pass> {
+  claim never uses files except [files.read]
+  claim every stored: RunFile {
+    if succeeds and stored.belongs_to(folder, run) and stored.is_on_disk() {
+      result == stored.passes()
+    }
+  }
+
   var reader = open(folder, run), passes = List<Pass>()
   passes.reserve(run.pass_count)
-  while reader.next_batch() is some(batch) { passes.extend(batch) }
+  while reader.next_batch() is some(batch) {
+    invariant passes == reader.given and reader.window == whole_grid
+    invariant every stored: RunFile {
+      if stored.belongs_to(folder, run) and stored.is_on_disk() { reader.follows(stored) }
+    }
+
+    passes.extend(batch)
+  }
+
+  prove every stored: RunFile {
+    if reader.follows(stored) { passes == stored.passes() }
+  } by {
+    gives_its_window(reader, stored)
+  }
+
   passes
 }
 

@@ -12,7 +12,8 @@ import ./areas { Area, DamagedArea }
 import ./ground as grounds { Ground }
 import ./layout { RunFile, are_on_disk, belong_to, have }
 import ./manifest as manifests {
-  Manifest, Shift, adds_no_run_but, changes_only_area, keeps_other_shifts, keeps_sealed_shifts,
+  Manifest, Shift, adds_no_run_but, changes_only_area, changes_only_shifts, keeps_other_shifts,
+  keeps_sealed_shifts,
 }
 import ./merging { Merger }
 import ./passes { Pass, into_set }
@@ -109,6 +110,35 @@ spec fn is_in_log(pass: Pass, log: [Pass]) -> Bool {
 // Moves all of one open shift's passes to an open or new one, and returns how many that now has.
 // It's durable when this returns.
 pub fn refile(folder: Folder, from: Str, to: Str) -> Size {
+  // What's merged is `to`'s earlier run, and the passes of `from`'s run under `to`'s number.
+  claim before write_merged(into, _, inputs, extra) {
+    last load returned was
+      and last runs.read_passes(source, run) returned moved
+      and source.name == folder.name
+      and was.open_run(from) == run
+      and into.name == folder.name
+      and inputs == (if was.open_run(to) is some(earlier) { [earlier] } else { [] })
+      and every pass: Pass {
+        extra.has(pass) == (pass.shift == was.number_for(to) and is_in_log(pass, moved))
+      }
+  }
+
+  // One save makes that the whole of `to` and removes `from`, and changes nothing else.
+  claim before save(_, now) {
+    not save called
+      and last load returned was
+      and last write_merged returned merged
+      and now.shifts.get(to) == Shift { number: was.number_for(to), state: :open(merged.run) }
+      and not now.shifts.has(from)
+      and changes_only_shifts(was, now, from, to)
+  }
+
+  claim if succeeds {
+    last save(into, now) returned _
+      and into.name == folder.name
+      and now.open_run(to)?.pass_count == result
+  }
+
   var pass_count = 0
   change(folder, (edit manifest) => {
     moved = runs.read_passes(folder, manifest.run_to_refile(from, to))
