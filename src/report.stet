@@ -49,6 +49,8 @@ fn list_cells(survey: Survey, need: Need, view: View) {
   for y in reverse Int(low.y)..Int(high.y) + 1 {
     // The plan has passed just the rows that have been printed.
     invariant identical(plan.survey, survey) and plan.is_at(low.x, y - 1)
+
+    // Those are the listing's rows so far.
     invariant io.printed() == listing(survey, need, view, y)
 
     list_row(survey, edit plan, y, need, view)

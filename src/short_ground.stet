@@ -91,14 +91,17 @@ fn take_strip(edit plan: Plan, spans: [Span], bottom: i32, top: i32, need: Int) 
     )
   }
 
-  proof ground.later_bands_are_lower(plan.survey.ground.bands.value)
   proof ground.later_spans_are_to_the_right(spans)
   spec bounds = plan.survey.ground.bounds
   var pieces = List<Piece>()
   for at, span in spans {
-    // The plan has passed the earlier spans, and the pieces have each of their short cells once.
+    // The plan is still going through the same survey.
     invariant identical(plan.survey, old plan.survey)
+
+    // It has passed the earlier spans.
     invariant plan.is_at(end_of(spans[..at], bounds), top) and is_strip(plan, bottom, top)
+
+    // The pieces have each of their short cells once.
     invariant every lack: Lack {
       lack.times_in(pieces) == Int(
         bottom <= lack.cell.y <= top

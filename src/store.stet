@@ -399,6 +399,8 @@ fn survey(edit merger: Merger, ground: Ground, shifts_left_out: Size) -> Survey 
   var totals = Totals.new()
   while merger.next_batch() is some(batch) {
     invariant totals.counted == merger.given
+
+    // So all that's counted comes from the runs, through the ground's window.
     invariant merger.window == old merger.window and merger.extra.is_empty()
 
     // The merger is still reading the same files.
