@@ -95,7 +95,8 @@ next key that lies in one. Patches take the unrolled ground between rolled cells
 A typical pass takes 3 bytes. On a 4-core machine, 20 million passes took 3 s and 600 MB to record.
 With 40 million in the store, an 11 by 11 query read 6 of 39,063 blocks in 6 ms, and a report on all
 4 million cells took 0.8 s and 185 MB. `record` holds its log in memory and rewrites its shift's
-file, and a query holds its rectangle's totals.
+file, and a query holds its rectangle's totals. `refile` holds FROM's passes in memory and rewrites
+TO's file. Moving 20 million passes took about a second, and up to 600 MB.
 
 Saving or checking an area takes time and memory for each row in which its shape changes, and for
 each edge that crosses that row. A square a million cells wide took 0.01 s to save, or to show as
@@ -118,7 +119,11 @@ area took 2.5 s and 290 MB.
   most that it lacks, are those of its cells. Which cells share a patch is only tested.
 - A new run has exactly the passes that went into it, each once, in a form that reads back. For a
   merge, those are the passes of the runs that it replaces. For `record`, they're the shift's earlier
-  passes and the log's.
+  passes and the log's. For `refile`, they're TO's earlier passes and all of FROM's, with the same
+  cells and PASS numbers.
+- A refile gives TO that run and removes FROM in one save of the manifest, which leaves every other
+  shift, every sealed shift and every area as it was. Its line is printed only after that save was
+  durable. TO's place in the list is only tested.
 - No command changes the sealed runs, except to add the run of the shift that it seals, or to put a
   merged run in the place of its inputs. Recording, sealing or discarding a shift leaves every other
   shift's entry as it was.
