@@ -104,47 +104,55 @@ patches. A road that slants across a million rows took 0.2 s and 70 MB, and twen
 area took 2.5 s and 290 MB.
 
 ## How sure it is
-**Proved**
-- A rectangle has just the cells between its corners, edges included. Every cell has a key of its
-  own, and a key passes the rectangle test exactly when its cell is inside.
-- An area has just the cells that `src/area_rule.stet` gives for its rings: those that an outline
-  winds round or has on an edge, less those inside a hole and not on its edge.
-- A query counts each pass that its manifest's runs hold in the rectangle once, for that pass's own
-  cell, and counts nothing else. It reads only blocks that span a key of the rectangle. A check does
-  the same for its area, and takes the area and the runs from one manifest.
-- A report prints exactly what `src/report_text.stet` says. Each cell of the rectangle or the area is
-  judged once, by its own total, and no other cell is. The summary counts every cell that's short,
-  rolled or not. If the counting fails, no report is printed.
+**Proved of reports**
+- A rectangle has just the cells between its corners, edges included. No two cells share a key.
+- An area has just the cells that an outline winds round or has on its edge, less those inside a hole
+  and not on that hole's edge. `src/area_rule.stet` has the exact rule.
+- A query or a check counts each sealed pass on its ground once, for that pass's own cell. With
+  `--include-open` it counts the open shifts' passes too. It counts nothing else.
+- It reads only those blocks of passes whose range of keys takes in a cell of its ground.
+- A check takes its area and its passes from the same manifest, so it sees one moment.
+- A report judges each of its cells once, by that cell's own total, and judges no other cell. Its
+  last line counts every short cell, rolled or not. `src/report_text.stet` has the exact text. If
+  the counting fails, no report is printed.
 - Every short cell is in exactly one patch, and no other cell is in any. A patch's corners, and the
   most that it lacks, are those of its cells. Which cells share a patch is only tested.
-- A new run has exactly the passes that went into it, each once, in a form that reads back. For a
-  merge, those are the passes of the runs that it replaces. For `record`, they're the shift's earlier
-  passes and the log's. For `refile`, they're TO's earlier passes and all of FROM's, with the same
-  cells and PASS numbers.
-- A refile gives TO that run and removes FROM in one save of the manifest, which leaves every other
-  shift, every sealed shift and every area as it was. Its line is printed only after that save was
-  durable. TO's place in the list is only tested.
-- No command changes the sealed runs, except to add the run of the shift that it seals, or to put a
-  merged run in the place of its inputs. Recording, sealing or discarding a shift leaves every other
-  shift's entry as it was.
-- Saving or forgetting an area leaves every shift, every sealed run and every other area as it was.
-  No other command changes an area.
-- A command opens its store's folder once, and reaches the store's files only through that. So it
-  can't stray into another store that takes the same name.
-- Two shifts never share a number, and no run is written under an id that a manifest has listed.
-- A run is saved durably before a manifest lists it, and removed only after a manifest that doesn't
-  list it was. A seal is confirmed only after a manifest that has it sealed was saved durably.
-- An area's file follows the same rules as a run's, and its line is printed only after a manifest that
-  lists it was saved durably.
+
+**Proved of changes**
+- A new run file has exactly the passes that went into it, each once, and they read back. For a
+  merge, those are the passes of the files that it replaces. For `record`, they're the shift's
+  earlier passes and the log's. For `refile`, they're TO's and FROM's, with the same cells and PASS
+  numbers.
+- Each shift marks its passes with a number that no other shift has had, so they aren't taken for
+  repeats of another shift's.
+- No command takes from the sealed passes, or adds to them except by sealing a shift.
+- Recording, sealing or discarding a shift leaves every other shift as it was. That a merge leaves
+  the open shifts alone is only tested, and that includes the merge after a seal.
+- A refile fills TO and removes FROM in one step, and changes no other shift and no area. TO's place
+  in the list is only tested.
+- Saving or forgetting an area leaves every shift, pass and other area as it was. An area changes in
+  no other way, but that only `area` and `forget` do those things is only tested.
+- A run's or an area's file is safely on disk before the manifest lists it, and isn't written again.
+  It's removed only after a manifest without it is safely on disk.
+- `seal`, `refile` and `area` print their line only after the change is safely on disk. What the line
+  says, such as an area's number of cells, is only tested.
+- A command opens its store's folder once and keeps to it, so it can't stray into another store that
+  takes the same name.
 
 **Where the proofs stop**
-- What they say about stored passes supposes that each file still has the bytes that were written
-  to it. `src/layout.stet` says what those are. For a file that doesn't, there are the checksums,
-  which are 32 bits, and so can miss one random change in about four billion.
-- They follow a run's bytes as far as `send` in `src/writing.stet`, which hands them to the standard
-  library. That a save keeps its bytes, and is atomic and durable, is taken on trust.
-- They're about one command at a time, and suppose that it starts from the manifest that was saved
-  last. That the lock sees to this is only tested.
+- That each command starts the right operation, with the names, corners and input that you gave it,
+  is only tested.
+- The rules on changes let `init` save an empty store where it finds none. That it recognizes a store
+  that's already there, and so never empties it, is only tested.
+- They don't say that a file that's removed was the store's own. Today a change also deletes a file
+  of yours in the store's folder, if it has a name like `20270106.run` or `104233.area`. So keep your
+  files elsewhere. REVIEWS.md has this bug.
+- They suppose that each file still has the bytes that were written to it. Checksums look for
+  damage, and can miss one random change in about four billion.
+- They trust the standard library to save the bytes that it's handed, all or nothing, and so that
+  they outlast a power cut. They also trust `send` in `src/writing.stet`, which hands it a run's.
+- They're about one command at a time, which starts from the manifest that was saved last. That the
+  lock sees to this is only tested.
 - They say that an answer is right, and not that there is one. That a valid command finishes and
   succeeds is only tested.
 
@@ -157,9 +165,9 @@ area took 2.5 s and 290 MB.
   exactly as many passes as were sealed.
 
 **Only tested**
-- Reading the command line, logs and areas' files, the names of files, and what the other commands
-  print. Whole sessions are compared with a simple model in every view, on files of several blocks, at
-  the origin and in the grid's corners. So are checks of generated areas.
+- Reading the command line, logs and areas' files, the names of files, and all that's printed apart
+  from reports. Whole sessions are compared with a simple model in every view, on files of several
+  blocks, at the origin and in the grid's corners. So are checks of generated areas.
 - That a patch is a whole group of joined cells, its count, and the order of the patches. They're
   compared with a model that spreads out from each short cell.
 - Surviving a kill, a power cut or a failing disk at each file operation, in simulation. That takes
