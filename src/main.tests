@@ -1173,3 +1173,21 @@ test "a refile can run beside any command on either of its shifts" with scenario
     check_concurrent("s {first}", "s {second}", reads: whole_state)
   })
 }
+
+test "my logs and areas' files stay in the store's folder, though they're named like its own"
+    with scenarios {
+  with_store(() => {
+    mine: List<(Text, Text)> = [
+      ("s/20270105.run", "0 0 1\n0 0 2\n"),
+      ("s/20270106.run", "0 0 1\r\n0 0 2 # the second run\r\n\r\n1 0 1\r\n"),
+      ("s/104233.area", "outline 0 0 1 0 1 1 0 1\n"),
+      ("s/000001.run", "5 5 1\n"),
+    ]
+
+    for (path, text) in mine { write_file(path, text) }
+    expect output("record tue s/20270105.run") == "tue: 2 new, 0 repeated, 2 in the shift\n"
+    expect output("record wed s/20270106.run") == "wed: 3 new, 0 repeated, 3 in the shift\n"
+    expect output("area job s/104233.area") == "job: 4 cells\n"
+    for (path, text) in mine { expect read_file(path) == text }
+  })
+}
