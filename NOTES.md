@@ -34,6 +34,7 @@
 18. A refile changes no other shift, and no area.
 19. A kill during a refile leaves the store wholly as it was before, or wholly as it is after. Once
     its line is printed, the refile survives a kill.
+20. No command removes or changes a file of mine, within the one limit that README.md gives.
 
 ## Other rules
 - A pass is its shift, its number and its cell. So two rollers in one shift need different numbers,
@@ -41,7 +42,11 @@
 - Unsealed passes are kept on disk, but a report leaves them out unless it's asked.
 - Names are compared byte for byte. `Mon`, or `mon` with an invisible character in it, isn't `mon`.
 - An older manifest that's put back is believed, if its files are still there. Later seals and areas
-  vanish with no warning, and the next change removes their files.
+  vanish with no warning, and later changes remove their files as the store reaches those numbers.
+- If something of mine takes a new file's name while that's being written, the command exits with 4
+  and changes nothing. It can be run again.
+- A damaged file of the store's stays in the folder, as mine would, if the command that replaced it
+  was killed before it could remove it.
 - There's no way past a damaged sealed file. It can't be repaired, and once a merge needs it, each
   later seal warns, takes longer and adds a file.
 - A log has no end mark, so one that's cut short just after a newline is taken as whole. So is an

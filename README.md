@@ -79,8 +79,14 @@ The exit code is 1 for a refusal, 2 for a bad command line, 3 for a damaged stor
 be read or written, and 101 for lost output or a failed internal check.
 
 Copy and restore a backup only as a whole folder, and while no command is changing the store. Never
-put back single files: an older manifest is believed, and the next change removes the files that it
+put back single files: an older manifest is believed, and later changes remove the files that it
 doesn't list.
+
+You may keep your own files, links and folders in a store's folder. The store numbers its files from
+`000001.run` and `000001.area` up, and skips a name that you've taken. **The one limit is a file that
+passes for the store's own,** which may be removed. That's one that you write over a file of the
+store's, a copy of a store's run or area under a number that this store has reached or is about to
+use, or one that's named as its unfinished saves are, like `.000001.run.0123456789abcdef.saving~`.
 
 ## How it works
 A store is some run files that never change, and a manifest that lists them. A run has passes in
@@ -144,9 +150,7 @@ area took 2.5 s and 290 MB.
   is only tested.
 - The rules on changes let `init` save an empty store where it finds none. That it recognizes a store
   that's already there, and so never empties it, is only tested.
-- They don't say that a file that's removed was the store's own. Today a change also deletes a file
-  of yours in the store's folder, if it has a name like `20270106.run` or `104233.area`. So keep your
-  files elsewhere. REVIEWS.md has this bug.
+- That your own files in the store's folder are left alone is only tested.
 - They suppose that each file still has the bytes that were written to it. Checksums look for
   damage, and can miss one random change in about four billion.
 - They trust the standard library to save the bytes that it's handed, all or nothing, and so that

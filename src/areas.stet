@@ -23,17 +23,23 @@ pub fn id_of(name: Str) -> Size? {
   if file_name(id) == name { id } else { none }
 }
 
-// The file is durable when this returns.
+// Whether the file with this id holds a shape in the form that `write` gives it.
+pub fn is_area_file(folder: Folder, id: Size) -> Bool {
+  saved = folder.read(file_name(id)) catch io.Error { reason: :denied, .. } { return false }
+  bytes.try_decode<Shape>(saved) is not none
+}
+
+// The file is durable when this returns. It fails if something has its name.
 pub fn write(folder: Folder, id: Size, shape: Shape, cell_count: Size) -> Area {
-  claim before Folder.save(into, name, contents, _, durable) {
+  claim before Folder.save_new(into, name, contents, _, durable) {
     into.name == folder.name and name == file_name(id) and bytes.spells(contents, shape) and durable
   }
 
-  claim if succeeds { Folder.save returned _ and result.id == id }
-  claim never uses files except [Folder.save]
+  claim if succeeds { Folder.save_new returned _ and result.id == id }
+  claim never uses files except [Folder.save_new]
 
   encoded = bytes.encode(shape)
-  folder.save(file_name(id), encoded)
+  folder.save_new(file_name(id), encoded)
   Area { id, cell_count, checksum: crc.crc32c(0, encoded) }
 }
 

@@ -17,6 +17,11 @@ fn is_in_order(blocks: [Block]) -> Bool {
 
 pub spec fn Block.spans(self, key: u64) -> Bool { @first_key <= key <= @last_key }
 
+// Where the last block ends, which is where a run's file has its index.
+pub fn Index.blocks_end(self) -> Int {
+  if @blocks.last() is some(last) { last.offset + last.size } else { 0 }
+}
+
 // Returns the position of the first block, at or after `from`, that spans a key of the window.
 pub fn Index.next_block(self, window: Window, from: Size) -> Size? {
   // No block that's needed is jumped over.

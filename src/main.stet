@@ -1,5 +1,6 @@
 // The command that drives the store.
 import cli
+import file_changes
 import io { Folder }
 import ./areas
 import ./manifest
@@ -26,8 +27,12 @@ claim never uses files except [
   Folder.read,
   Folder.remove,
   Folder.save,
-  Folder.save_with,
+  Folder.save_new,
+  Folder.stat,
+  file_changes.save_many,
+  file_changes.SaveBatch.stage,
   io.File.read_exact,
+  io.File.size,
   io.reader_or_stdin,
   io.Reader.read_all,
 ]
@@ -75,9 +80,13 @@ claim before store.save(_, now) inside store.change, store.create {
     or (last store.load returned was and manifest.never_reuses_numbers(was, now))
 }
 
-// A run is removed only once a manifest that doesn't list it is durable.
-claim before runs.remove(folder, id) {
-  last store.save(into, saved) returned _ and into.name == folder.name and not saved.lists(id)
+// A run is removed only once a manifest that doesn't list it is durable, or if none ever has.
+claim before runs.remove(folder, id) inside store.change {
+  if store.save called {
+    last store.save(into, saved) returned _ and into.name == folder.name and not saved.lists(id)
+  } else {
+    last store.load(from) returned was and from.name == folder.name and id >= was.next_run_id
+  }
 }
 
 // An area's file follows the same three rules, so a kill leaves the old area or the new one.
@@ -93,8 +102,14 @@ claim before areas.write(_, id, _, _) inside store.change {
     and not store.save called
 }
 
-claim before areas.remove(folder, id) {
-  last store.save(into, saved) returned _ and into.name == folder.name and not saved.lists_area(id)
+claim before areas.remove(folder, id) inside store.change {
+  if store.save called {
+    last store.save(into, saved) returned _
+      and into.name == folder.name
+      and not saved.lists_area(id)
+  } else {
+    last store.load(from) returned was and from.name == folder.name and id >= was.next_area_id
+  }
 }
 
 // No area is lost or altered, unless it's the one that's being saved or forgotten.

@@ -87,13 +87,18 @@ test "only init makes a store, and it never empties one" with scenarios {
 test "a change removes the runs that it replaces or a kill left, and no other files"
     with scenarios {
   with_store(() => {
-    write_file("s/000009.run", "left by a kill")
+    // These are what a kill leaves just after a save of the manifest, and just before one.
+    run_all(["record mon a.log"])
+    run = scenarios.read_file_bytes("s/000001.run") else panic("mon should have a run")
+    run_all(["record mon a.log"])
+    for path in ["s/000001.run", "s/000003.run"] { write_file(path, run) }
+
+    write_file("s/20270105.run", run)  // my own copy
     unfinished = "s/.000008.run.0123456789abcdef.saving~"
     write_file(unfinished, "left by a kill")
     write_file("s/notes.txt", "mine")
-    run_all(["record mon a.log", "record mon b.log"])
-    expect scenarios.read_file_bytes("s/000001.run") is none
-    expect read_file("s/000009.run") is none and read_file(unfinished) is none
+    run_all(["record mon b.log"])
+    expect store_names() == ["000003.run", "20270105.run", "manifest", "notes.txt"]
     expect read_file("s/notes.txt") == "mine"
   })
 }
@@ -129,6 +134,7 @@ test "a damaged shift isn't sealed, and can be recorded again" with scenarios {
 
     run_all(["discard mon", "record mon b.log", "seal mon"])
     expect output("shifts") == "mon sealed 2\n"
+    expect store_names() == ["000002.run", "manifest"]
   })
 }
 
@@ -802,7 +808,7 @@ test "a damaged area gives an error, and can be saved again or forgotten" with s
 
     (repair, listed) = each(("area road", "road 1\n"), ("forget road", ""))
     _ = output(repair, dot)
-    expect output("areas") == listed
+    expect output("areas") == listed and not store_names().has("000001.area")
   })
 }
 
@@ -1201,14 +1207,18 @@ type Belonging = log | outline | empty_file | junk(List<u8>) | link | broken_lin
 fn put_if_free(name: Str, belonging: Belonging) -> Bool {
   if store_names().has(name) { return false }
   path: Path = "s/{name}"
-  scenarios.main_host().run_function(() => match belonging {
-    :log => io.save(path, "0 0 1\n")
-    :outline => io.save(path, triangle)
-    :empty_file => io.save(path, "")
-    :junk(contents) => io.save(path, contents)
-    :link => file_details.make_symlink("manifest", path)
-    :broken_link => file_details.make_symlink("nowhere", path)
-    :empty_folder => io.make_folders(path)
+  scenarios.main_host().run_function(() => {
+    match belonging {
+      :log => write_file("s/{name}", "0 0 1\n")
+      :outline => write_file("s/{name}", triangle)
+      :empty_file => write_file("s/{name}", "")
+      :junk(contents) => write_file("s/{name}", contents)
+      :link => file_details.make_symlink("manifest", path)
+      :broken_link => file_details.make_symlink("nowhere", path)
+      :empty_folder => io.make_folders(path)
+    }
+
+    io.sync("s")  // Or else a power cut could take a new link.
   })
 
   true

@@ -110,6 +110,14 @@ pub fn Manifest.lists(self, id: Size) -> Bool {
     or @shifts.any((_, shift) => shift.state is :open(run) and run.id == id)
 }
 
+// Gives up the ids below these, so that no new file gets one.
+pub fn Manifest.skip_to(edit self, run_id: Size, area_id: Size) {
+  proved require run_id >= @next_run_id and area_id >= @next_area_id
+
+  @next_run_id = run_id
+  @next_area_id = area_id
+}
+
 // A shift keeps its number, and a new one gets a number that no shift has had.
 pub spec fn Manifest.number_for(self, name: Str) -> u32 {
   @shifts.get(name)?.number else @next_shift_number

@@ -34,6 +34,23 @@ pub fn id_of(name: Str) -> Size? {
   if file_name(id) == name { id } else { none }
 }
 
+// Whether the file with this id ends with an index of all that comes before, as only a run does.
+pub fn is_run_file(folder: Folder, id: Size) -> Bool {
+  file = folder.open(file_name(id)) catch io.Error { reason: :denied, .. } { return false }
+  size = file.size()
+
+  // The index has under 48 bytes for each block, and all blocks but the last have over 3,000.
+  start = max(size - size / 64 - 128, 0)
+  tail = file.read_exact(start, size - start) else return false
+  for at in reverse 0..tail.size {
+    if bytes.try_decode<Index>(tail[at..]) is some(index) and index.blocks_end() == start + at {
+      return true
+    }
+  }
+
+  false
+}
+
 pub fn remove(folder: Folder, id: Size) {
   claim before Folder.remove(_, name, _) { name == file_name(id) }
   claim never uses files except [Folder.remove]

@@ -79,8 +79,28 @@ test "a change to any byte is noticed, and so is a file that's cut short" {
 
 test "another run's file is noticed" {
   run = write_run(1, 1024, [Pass { key: 5, shift: 0, number: 1 }])
-  _ = write_run(1, 1024, [Pass { key: 5, shift: 0, number: 2 }])
+  _ = write_run(2, 1024, [Pass { key: 5, shift: 0, number: 2 }])
+  io.rename("000002.run", "000001.run")
   expect read_whole(run) fails Damaged { .. }
+}
+
+test "a run's file is known by its contents, and one with a byte less or more isn't" {
+  // The smallest passes leave the least room for the index.
+  pass_count = each(0, 1, 1024, 1025, 100_000)
+  _ = write_run(1, 1024, List.filled_by(pass_count, i => Pass { key: u64(i), shift: 0, number: 0 }))
+  expect is_run_file(working_folder(), 1)
+
+  intact = io.read("000001.run")
+  for changed in [copy intact[1..], copy intact[..intact.size - 1], concat([intact, "\n"])] {
+    io.save("000001.run", changed)
+    expect not is_run_file(working_folder(), 1)
+  }
+}
+
+test "a file that I may not read isn't taken for a run" {
+  _ = write_run(1, 1024, square(2))
+  Fs.denied = ["000001.run"]
+  expect not is_run_file(working_folder(), 1)
 }
 
 expect id_of("000012.run") == 12 and id_of("1234567.run") == 1_234_567

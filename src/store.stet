@@ -2,7 +2,7 @@
 //
 // Every change writes its new file, then saves the manifest, and only then removes the old files.
 // The save is atomic, so a kill leaves the store as it was before or after, and at worst some
-// unlisted files, which the next change removes.
+// unlisted files, which the next change removes. The user may keep files in the folder too.
 //
 // The functions take an open folder, which stays the same one even if it's renamed, or a link to it
 // is changed.
@@ -243,7 +243,9 @@ pub fn save_area(folder: Folder, name: Str, shape: Shape) -> Size {
   ground = tracing.ground_of(shape) else fail BadShape.no_cells
   cell_count = Size(ground.cell_count())
   change(folder, (edit manifest) => {
-    manifest.put_area(name, areas.write(folder, manifest.next_area_id, shape, cell_count))
+    id = manifest.next_area_id
+    if holds_area(folder, id) { areas.remove(folder, id) }  // A killed change left it.
+    manifest.put_area(name, areas.write(folder, id, shape, cell_count))
   })
 
   cell_count
@@ -505,6 +507,7 @@ fn change<E>(folder: Folder, update: fn(edit Manifest) fails E) {
   _lock = folder.lock()
   was = load(folder)
   var now = copy was
+  skip_taken_ids(folder, edit now)
   update(edit now)
   if not keeps_sealed_shifts(was, now) { panic("a change would alter a sealed shift") }
   if not now.is_balanced() {
@@ -514,7 +517,9 @@ fn change<E>(folder: Folder, update: fn(edit Manifest) fails E) {
   save(folder, now)
 
   // The change has been made, so this can't fail it.
-  remove_unlisted(folder, now) catch e { Log.line("roller: old files were left for later: {e}") }
+  remove_unlisted(folder, was, now) catch e {
+    Log.line("roller: old files were left for later: {e}")
+  }
 }
 
 fn save(folder: Folder, manifest: Manifest) {
@@ -528,7 +533,7 @@ fn save(folder: Folder, manifest: Manifest) {
   folder.save(manifest_name, manifest.encode())
 }
 
-// Writes the manifest's next run, in place of any file that a killed change left under that id.
+// Writes the manifest's next run, in place of any run that a killed change left under that id.
 fn write_merged(
   folder: Folder,
   manifest: Manifest,
@@ -557,6 +562,7 @@ fn write_merged(
 
   id = manifest.next_run_id
   if manifest.lists(id) { panic("a new run would overwrite a listed one") }
+  if holds_run(folder, id) { runs.remove(folder, id) }
 
   var merger = merging.open(folder, inputs, whole_grid, extra)
   written = writing.write(folder, id, edit merger)
@@ -573,23 +579,64 @@ fn write_merged(
   written
 }
 
-fn remove_unlisted(folder: Folder, manifest: Manifest) {
+// Moves the next ids past those whose file names the user has taken.
+fn skip_taken_ids(folder: Folder, edit manifest: Manifest) {
+  var run_id = manifest.next_run_id, area_id = manifest.next_area_id
+  while folder.exists(runs.file_name(run_id)) and not holds_run(folder, run_id) { run_id += 1 }
+  while folder.exists(areas.file_name(area_id)) and not holds_area(folder, area_id) { area_id += 1 }
+  manifest.skip_to(run_id, area_id)
+}
+
+// Removes the files that this change has replaced, and those that a killed one left. The user's may
+// have such names too, so those are told by their contents, and by an id that has been reached.
+fn remove_unlisted(folder: Folder, was: Manifest, now: Manifest) {
   for name in folder.list_names() {
-    if runs.id_of(name) is some(id) and not manifest.lists(id) { runs.remove(folder, id) }
-    if areas.id_of(name) is some(id) and not manifest.lists_area(id) { areas.remove(folder, id) }
+    if runs.id_of(name) is some(id) and id <= now.next_run_id and not now.lists(id) {
+      is_own = if was.lists(id) { is_plain_file(folder, name) } else { holds_run(folder, id) }
+      if is_own { runs.remove(folder, id) }
+    }
+
+    if areas.id_of(name) is some(id) and id <= now.next_area_id and not now.lists_area(id) {
+      is_own = if was.lists_area(id) { is_plain_file(folder, name) } else { holds_area(folder, id) }
+      if is_own { areas.remove(folder, id) }
+    }
   }
 
   remove_unfinished(folder)
 }
 
-// Removes what killed saves have left.
+fn holds_run(folder: Folder, id: Size) -> Bool {
+  is_plain_file(folder, runs.file_name(id)) and runs.is_run_file(folder, id)
+}
+
+fn holds_area(folder: Folder, id: Size) -> Bool {
+  is_plain_file(folder, areas.file_name(id)) and areas.is_area_file(folder, id)
+}
+
+// The store makes no links, folders or pipes.
+fn is_plain_file(folder: Folder, name: Str) -> Bool { folder.stat(name)?.kind is some(:file) }
+
+// Removes what killed saves of the store's files have left.
 fn remove_unfinished(folder: Folder) {
-  claim before Folder.remove(_, name, _) { file_trees.is_unfinished(name) }
+  claim before Folder.remove(_, name, _) { is_unfinished_save(name) }
   claim never uses files except [files.read, Folder.remove]
 
   for name in folder.list_names() {
-    if file_trees.is_unfinished(name) and folder.is_open_for_writing(name) != true {
+    if is_unfinished_save(name)
+        and is_plain_file(folder, name)
+        and folder.is_open_for_writing(name) != true {
       folder.remove(name)
     }
   }
+}
+
+// Such as ".000012.run.0123456789abcdef.saving~". Other programs' saves have such names too.
+fn is_unfinished_save(name: Str) -> Bool {
+  claim if result { file_trees.is_unfinished(name) }
+
+  (target, _random_digits) = name.trim_prefix(".").trim_suffix(".saving~").cut_last('.')
+  file_trees.is_unfinished(name)
+    and (target == manifest_name
+      or runs.id_of(target) is not none
+      or areas.id_of(target) is not none)
 }

@@ -1,6 +1,7 @@
 // Writes a run's file.
 import bytes
 import crc
+import file_changes { SaveBatch, SaveOptions }
 import io { Folder }
 import ./blocks
 import ./index { Block, Index }
@@ -24,13 +25,16 @@ pub fn write(
   require block_size > 0
   proved require merger.given.is_empty()
 
-  // The file is durable when this returns.
-  claim before Folder.save_with(into, name, _, durable, _) {
-    into.name == folder.name and name == runs.file_name(id) and durable
+  // The file replaces nothing, and is durable when this returns.
+  claim before SaveBatch.stage(_, into, name, options, _) {
+    into.name == folder.name and name == runs.file_name(id) and options.overwrite is :nothing
   }
 
-  claim if succeeds { Folder.save_with returned _ }
-  claim never uses files except [files.read, Folder.save_with]
+  claim if succeeds {
+    SaveBatch.stage returned _ and file_changes.save_many returned _
+  }
+
+  claim never uses files except [files.read, file_changes.save_many, SaveBatch.stage]
 
   claim if succeeds {
     result.run.id == id
@@ -46,8 +50,12 @@ pub fn write(
 
   name = runs.file_name(id)
   var written: Written? = none
-  folder.save_with(name, output => {
-    written = send_run(id, folder.name_of(name), edit merger, block_size, output)
+
+  // Unlike `Folder.save_with`, a batch can refuse a name that's taken.
+  file_changes.save_many((edit batch) => {
+    batch.stage(folder, name, SaveOptions { mode: 0o666, overwrite: :nothing }, output => {
+      written = send_run(id, folder.name_of(name), edit merger, block_size, output)
+    })
   })
 
   written else panic("a save that succeeds has called its closure")
