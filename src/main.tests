@@ -1329,3 +1329,13 @@ test "the next change clears what a stopped one left among my files, and only th
     expect store_names().size == mine.size + merged_file_count()
   })
 }
+
+test "a log doesn't count twice under a name with a zero-width space" with scenarios {
+  with_store(() => {
+    _ = output("record mon", "0 0 1\n")
+    run_all(["seal mon"])
+    result = run_command("s record mon\u{200b}", "0 0 1\n")
+    expect result.exit_code == 1 and result.stdout == "" and result.stderr.contains("U+200B")
+    expect output("shifts") == "mon sealed 1\n"
+  })
+}
