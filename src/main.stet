@@ -117,6 +117,12 @@ claim before store.save(_, now) inside store.change, store.create {
   not store.load called or (last store.load returned was and store.keeps_other_areas(was, now))
 }
 
+// No command makes a shift or an area whose name has an invisible character.
+claim before store.save(_, now) inside store.change, store.create {
+  not store.load called
+    or (last store.load returned was and manifest.adds_only_visible_names(was, now))
+}
+
 // Keeps road roller passes in the folder STORE, and reports how well the ground is compacted.
 data Options { store: cli.File, command: Command }
 

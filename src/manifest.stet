@@ -3,6 +3,7 @@
 // saved.
 import bytes { Bytes }
 import crc
+import unicode
 import ./areas { Area }
 import ./runs { Run }
 
@@ -282,6 +283,18 @@ pub spec fn never_reuses_numbers(was: Manifest, now: Manifest) -> Bool {
     and every name: Text {
       if now.shifts.has(name) { now.number_for(name) == was.number_for(name) }
     }
+}
+
+// Whether each shift and each area was there already, or has no invisible character in its name.
+pub spec fn adds_only_visible_names(was: Manifest, now: Manifest) -> Bool {
+  every name: Text {
+    (was.shifts.has(name) or not now.shifts.has(name) or is_visible(name))
+      and (was.areas.has(name) or not now.areas.has(name) or is_visible(name))
+  }
+}
+
+spec fn is_visible(name: Str) -> Bool {
+  every c in name.char_list() { not unicode.is_default_ignorable(c) }
 }
 
 // Whether the sealed runs hold as many passes as were sealed. A merge that lost a pass or doubled
