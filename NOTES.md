@@ -40,7 +40,8 @@
 - A pass is its shift, its number and its cell. So two rollers in one shift need different numbers,
   or the cells that they share count too few, and one log filed under two shifts counts twice.
 - Unsealed passes are kept on disk, but a report leaves them out unless it's asked.
-- Names are compared byte for byte. `Mon`, or `mon` with an invisible character in it, isn't `mon`.
+- A name with an invisible character that's discarded, refiled away or forgotten can't be made again.
+  A shift that has one doesn't let an area take it, nor the other way round.
 - An older manifest that's put back is believed, if its files are still there. Later seals and areas
   vanish with no warning, and later changes remove their files as the store reaches those numbers.
 - If something of mine takes a new file's name while that's being written, the command exits with 4

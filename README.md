@@ -55,6 +55,11 @@ its place. It's refused if either shift is sealed.
     $ roller site seal tue
     tue: sealed with 2 passes
 
+A new shift's or area's name can't have an invisible character, which is one that Unicode calls
+default-ignorable, such as U+200B. A name that the store already has keeps working. Otherwise names
+are compared byte for byte, so **those that look alike are still different,** like `mon` with a Latin
+`o` and with a Cyrillic one. A log that's recorded under both counts twice.
+
 A report counts only sealed shifts, unless it has `--include-open`. `--show short` lists just the
 cells that need more, and `--show summary` just how many. `--show map` draws a dot for a finished
 cell, and otherwise the passes that it needs, with `+` for over nine. A cell outside the area is a

@@ -1339,3 +1339,82 @@ test "a log doesn't count twice under a name with a zero-width space" with scena
     expect output("shifts") == "mon sealed 1\n"
   })
 }
+
+// Returns every name in the store's folder, and any contents.
+fn store_contents() -> List<(Text, List<u8>?)> {
+  store_names().map(name => (copy name, scenarios.read_file_bytes("s/{name}")))
+}
+
+test "a new name is refused by its first invisible character, and nothing changes" with scenarios {
+  with_store(() => {
+    run_all(["record mon a.log"])
+    before = store_contents()
+    (command, input) = each(("record", "0 0 1\n"), ("refile mon", ""), ("area", dot))
+    (name, code): (Str, Str) = each(
+      ("\u{ad}mon", "00AD"),
+      ("mon\u{200b}", "200B"),
+      ("m\u{2060}o\u{200b}n", "2060"),
+      ("\u{feff}", "FEFF"),
+      ("mon\u{3164}", "3164"),
+      ("mon\u{fe0f}", "FE0F"),
+      ("mon\u{e0fff}", "E0FFF"),
+    )
+
+    expect run_command("s {command} {name}", input)
+      == failure(1, "a new name can't have the invisible character U+{code}")
+    for bad in ["mon\u{200e}", "mon\u{202e}", "'{name} two'"] {
+      expect run_command("s {command} {bad}", input).exit_code == 2
+    }
+
+    expect store_contents() == before
+  })
+}
+
+test "other names that look alike are different" with scenarios {
+  with_store(() => {
+    names = ["mon", "m\u{43e}n", "caf\u{e9}", "cafe\u{301}"]
+    for name in names { _ = output("record {name}") }
+    expect output("shifts") == names.map(name => "{name} open 0\n").join("")
+  })
+}
+
+// Don't update these bytes. An earlier build wrote them, when such names were allowed.
+test "a name with an invisible character keeps working while the store has it" with scenarios {
+  files = [
+    (
+      "s/manifest",
+      "445f271a86f40144063a40e54f52c3a6c86062466a6f62e2808b83d85d1c9c87ab01011a796aaf0202"
+        + "0364466d6f6ee2808b82c74a766bc1971785ec05733fd85dba91d0e3182801010c1b0a2940ba0043"
+        + "74756582c74a766bc1971785ec05733fd85dba91d0e3182801020c1ba6955cf601",
+    ),
+    (
+      "s/000001.run",
+      "8080808080808080c001000181ceb7a105d74687ab43b402c7fcfa1f00000000000000c0"
+        + "1b1f60edc41f00000000000000c0000c",
+    ),
+    (
+      "s/000002.run",
+      "8080808080808080c001010281ceb7a105d74687ab43b402c7fcfa1f00000000000000c0"
+        + "1b9c0b1fc41f00000000000000c0000c",
+    ),
+    ("s/000001.area", "81f13aa102503bab69c0a7eea3028badf8b2000000000000"),
+  ]
+
+  with_store(() => {
+    for (path, hex) in files { write_file(path, codec.from_hex(hex) else panic("bad hex")) }
+    (mon, job) = ("mon\u{200b}", "job\u{200b}")
+    expect output("record {mon}", "0 0 3\n") == "{mon}: 1 new, 0 repeated, 2 in the shift\n"
+    expect output("refile tue {mon}") == "{mon}: 3 in the shift\n"
+    expect output("area {job}", triangle) == "{job}: 6 cells\n"
+    expect output("check {job} --need 3 --include-open --show summary")
+      == "5 of 6 cells short of 3 passes\n"
+
+    // A shift's name doesn't let an area have it, nor the other way round.
+    expect run_command("s area {mon}", dot).exit_code == 1
+    expect run_command("s record {job}").exit_code == 1
+
+    run_all([each("seal {mon}", "discard {mon}", "refile {mon} mon"), "forget {job}"])
+    expect run_command("s record {mon}").exit_code == 1
+    expect run_command("s area {job}", dot).exit_code == 1
+  })
+}

@@ -62,7 +62,12 @@ pub data Shift { number: u32, state: ShiftState }
 
 pub type ShiftState = open(Run) | sealed(pass_count: Size)
 
-pub type Refusal = no_such_shift(Text) | is_sealed(Text) | same_shift(Text) | no_such_area(Text)
+pub type Refusal =
+  | no_such_shift(Text)
+  | is_sealed(Text)
+  | same_shift(Text)
+  | no_such_area(Text)
+  | invisible_character(Char)
 
 Refusal is Shown {
   fn text(self) -> LogLine {
@@ -71,7 +76,20 @@ Refusal is Shown {
       :is_sealed(name) => "shift {name} is sealed, so its passes are final"
       :same_shift(name) => "shift {name} can't be refiled to itself"
       :no_such_area(name) => "there's no area {name}"
+      :invisible_character(c) => {
+        code = Int(c).hex(4).upper_ascii()
+        "a new name can't have the invisible character U+{code}"
+      }
     }
+  }
+}
+
+// A name with an invisible character would look like another, so no new shift or area may have one.
+fn check_new_name(name: Str) {
+  claim succeeds == is_visible(name)
+
+  if name.char_list().first_where(c => unicode.is_default_ignorable(c)) is some(c) {
+    fail Refusal.invisible_character(c)
   }
 }
 
@@ -128,12 +146,21 @@ pub spec fn Manifest.open_run(self, name: Str) -> Run? {
   if @shifts.get(name) is some(shift) and shift.state is :open(run) { run } else { none }
 }
 
+// Whether it's an open shift, or could be a new one.
+spec fn Manifest.takes_passes(self, name: Str) -> Bool {
+  if @shifts.has(name) { not @is_sealed(name) } else { is_visible(name) }
+}
+
 // Returns the number for this shift's passes, and the run that has them unless the shift is new.
 pub fn Manifest.shift_to_record(self, name: Str) -> (u32, Run?) {
-  claim fails == @is_sealed(name)
+  claim succeeds == @takes_passes(name)
   claim if succeeds { result == (@number_for(name), @open_run(name)) }
 
-  shift = @shifts.get(name) else return (@next_shift_number, none)
+  shift = @shifts.get(name) else {
+    check_new_name(name)
+    return (@next_shift_number, none)
+  }
+
   :open(run) = shift.state else fail Refusal.is_sealed(name)
   (shift.number, run)
 }
@@ -142,7 +169,7 @@ pub fn Manifest.shift_to_record(self, name: Str) -> (u32, Run?) {
 pub fn Manifest.record(edit self, name: Str, run: Run) {
   proved require run.id == @next_run_id
   claim keeps_sealed_shifts(old self, self)
-  claim fails == (old self).is_sealed(name)
+  claim succeeds == (old self).takes_passes(name)
   claim if fails { identical(self, old self) }
   claim keeps_other_shifts(old self, self, name) and @sealed_runs == old @sealed_runs
   claim if succeeds {
@@ -196,13 +223,13 @@ pub fn Manifest.discard(edit self, name: Str) {
 
 // Returns the run that has the passes to move. A sealed shift can't lose passes or gain them.
 pub fn Manifest.run_to_refile(self, from: Str, to: Str) -> Run {
-  claim succeeds == (@open_run(from) is not none and from != to and not @is_sealed(to))
+  claim succeeds == (@open_run(from) is not none and from != to and @takes_passes(to))
   claim if succeeds { @open_run(from) == result }
 
   shift = @shifts.get(from) else fail Refusal.no_such_shift(from)
   if from == to { fail Refusal.same_shift(from) }
   :open(run) = shift.state else fail Refusal.is_sealed(from)
-  if @is_sealed(to) { fail Refusal.is_sealed(to) }
+  _ = @shift_to_record(to)  // So that `to` is refused before any file is read.
   run
 }
 
@@ -222,6 +249,14 @@ pub fn Manifest.area(self, name: Str) -> Area {
 }
 
 pub fn Manifest.lists_area(self, id: Size) -> Bool { @areas.any((_, area) => area.id == id) }
+
+// Returns the id for this area's next file.
+pub fn Manifest.area_to_save(self, name: Str) -> Size {
+  claim succeeds == (@areas.has(name) or is_visible(name))
+
+  if not @areas.has(name) { check_new_name(name) }
+  @next_area_id
+}
 
 // An area that's replaced keeps its place.
 pub fn Manifest.put_area(edit self, name: Str, area: Area) {

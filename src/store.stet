@@ -243,7 +243,7 @@ pub fn save_area(folder: Folder, name: Str, shape: Shape) -> Size {
   ground = tracing.ground_of(shape) else fail BadShape.no_cells
   cell_count = Size(ground.cell_count())
   change(folder, (edit manifest) => {
-    id = manifest.next_area_id
+    id = manifest.area_to_save(name)
     if holds_area(folder, id) { areas.remove(folder, id) }  // A killed change left it.
     manifest.put_area(name, areas.write(folder, id, shape, cell_count))
   })
