@@ -1418,3 +1418,19 @@ test "a name with an invisible character keeps working while the store has it" w
     expect run_command("s area {job}", dot).exit_code == 1
   })
 }
+
+test "a carriage return doesn't hide passes or rings behind a comment" with scenarios {
+  with_store(() => {
+    (command, text, line) = each(
+      ("record mon", "# roller 7\r0 0 1\r1 0 1\r\n", "line 1"),
+      ("record mon", "5 0 3\n# roller 7\r0 0 3\r1 0 3\r\n", "line 2"),
+      ("area job", "outline 0 0 1 0 1 1 0 1 # road\routline 5 0 6 0 6 1 5 1\r\n", "line 1"),
+    )
+
+    before = store_contents()
+    result = run_command("s {command}", text)
+    expect result.exit_code == 1 and result.stdout == ""
+    expect result.stderr.contains(line) and result.stderr.contains("carriage return")
+    expect store_contents() == before
+  })
+}
