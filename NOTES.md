@@ -35,6 +35,7 @@
 19. A kill during a refile leaves the store wholly as it was before, or wholly as it is after. Once
     its line is printed, the refile survives a kill.
 20. No command removes or changes a file of mine, within the one limit that README.md gives.
+21. Every pass in a log and every ring in an area's file is taken, or the whole file is refused.
 
 ## Other rules
 - A pass is its shift, its number and its cell. So two rollers in one shift need different numbers,
@@ -57,6 +58,8 @@
 - A shift's or an area's name is one word, with no control characters. The two may share a name.
 - A log may have blank lines and `#` comments. Its last line has to end with a newline, since a line
   that was cut short could read as another pass.
+- In a log or an area's file, white space is a space, a tab, a form feed or a carriage return. Only a
+  newline ends a comment, so it goes on past a vertical tab or Unicode's line separator.
 - An empty log opens a shift with no passes, which can be sealed. A shift that was never recorded
   can't be sealed, discarded or refiled.
 - A query's corners may come in any order. It exits with 0 even if cells are short, and its last line

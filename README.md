@@ -9,7 +9,9 @@ the ground needs more rolling.
 ## Using it
 A log has a line `X Y PASS` for each cell that a roller covered, where PASS numbers the roller's run
 within its shift. A pass that the shift already has is ignored, so it's always safe to send a log
-again. Give each roller in a shift its own numbers.
+again. Give each roller in a shift its own numbers. Lines end in a newline, or in CR and newline. A
+log or an area's file is refused if anything but white space follows a CR on its line, even in a
+comment.
 
     $ roller site init
     $ printf '0 0 1\n1 0 1\n2 0 1\n0 1 2\n1 1 2\n0 0 3\n1 0 3\n1 0 3\n' | roller site record mon

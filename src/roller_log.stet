@@ -7,6 +7,7 @@ pub table Problem | message: LogLine {
   bad_coordinate  | "X and Y have to be integers from -2147483648 to 2147483647"
   bad_number      | "PASS has to be an integer from 0 to 4294967295"
   unfinished      | "it doesn't end with a newline, so the log may have been cut short"
+  bare_return     | "it goes on after a carriage return, but only a newline ends a line"
 }
 
 pub data BadLine { line_number: Int, problem: Problem }
@@ -20,8 +21,11 @@ pub fn parse(log: [u8]) -> List<Pass> {
   var passes = List<Pass>()
   lines.each_entry(log, (line_number, entry) => {
     passes.push(parse_entry(entry) catch problem { fail BadLine { line_number, problem } })
-  }) catch lines.Unfinished(line) {
-    fail BadLine { line_number: line.line_number, problem: :unfinished }
+  }) catch lines.BadEnd(end) {
+    match end {
+      :unfinished(line_number) => fail BadLine { line_number, problem: :unfinished }
+      :bare_return(line_number) => fail BadLine { line_number, problem: :bare_return }
+    }
   }
 
   passes

@@ -19,6 +19,7 @@ pub table Problem | message: LogLine {
   wrong_shape     | "expected outline or hole, and then three or more corners X Y"
   bad_coordinate  | "X and Y have to be integers from -2147483648 to 2147483647"
   unfinished      | "it doesn't end with a newline, so the file may have been cut short"
+  bare_return     | "it goes on after a carriage return, but only a newline ends a line"
 }
 
 pub type BadShape = bad_line(line_number: Int, problem: Problem) | too_wide | no_cells
@@ -37,8 +38,11 @@ pub fn parse(text: [u8]) -> Shape {
   var rings = List<Ring>()
   lines.each_entry(text, (line_number, entry) => {
     rings.push(parse_ring(entry) catch problem { fail BadShape.bad_line(line_number, problem) })
-  }) catch lines.Unfinished(line) {
-    fail BadShape.bad_line(line.line_number, :unfinished)
+  }) catch lines.BadEnd(end) {
+    match end {
+      :unfinished(line_number) => fail BadShape.bad_line(line_number, :unfinished)
+      :bare_return(line_number) => fail BadShape.bad_line(line_number, :bare_return)
+    }
   }
 
   if is_too_wide(rings.flat_map(ring => ring.corners)) { fail BadShape.too_wide }

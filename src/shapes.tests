@@ -19,6 +19,8 @@ test "a bad line is refused by its number" {
     ("outline 0 0 1 0 2147483648 1\n", :bad_coordinate),
     ("outline 0 0 1 0 1 1", :unfinished),
     ("# the end", :unfinished),
+    ("# the end\r", :unfinished),
+    ("outline 0 0 1 0 1 1\r2 2\n", :bare_return),
   )
 
   expect parse("outline 0 0 3 0 0 3\n\n{line}") fails BadShape.bad_line(3, problem)
