@@ -1434,3 +1434,12 @@ test "a carriage return doesn't hide passes or rings behind a comment" with scen
     expect store_contents() == before
   })
 }
+
+test "sealing again doesn't confirm a shift whose file has been emptied" with scenarios {
+  with_store(() => {
+    _ = output("record mon", "0 0 1\n")
+    run_all(["seal mon"])
+    write_file("s/000001.run", "")
+    expect run_command("s seal mon") == failure(3, "the file s/000001.run is damaged or missing")
+  })
+}
