@@ -1443,3 +1443,48 @@ test "sealing again doesn't confirm a shift whose file has been emptied" with sc
     expect run_command("s seal mon") == failure(3, "the file s/000001.run is damaged or missing")
   })
 }
+
+test "a repeated seal names any sealed file that's damaged, merged or not, and changes nothing"
+    with scenarios {
+  set_time_limit(120s)
+  with_store(() => {
+    // The files have two blocks, one and none.
+    _ = output("record sun", log_text(sweep((0, 0, 32, 32), [1])))
+    run_all(["record mon a.log", "record idle", "seal sun", "seal mon", "seal idle"])
+    if each(false, true) { run_all(["merge"]) }
+    sealed_files = store_names().filter(name => name.ends_with(".run"))
+
+    file = "s/{sealed_files[each(0..sealed_files.size)]}"
+    intact = scenarios.read_file_bytes(file) else panic("{file} should exist")
+    match each(0..5) {
+      0 => remove_file(file)
+      1 => write_file(file, intact[..each(0, intact.size - 1)])
+      2 => damage(file)
+      3 => damage(file, at: intact.size * 97 / 100)  // In sun's file, that's the second block.
+      else => damage(file, at: intact.size - 1)
+    }
+
+    before = store_contents()
+    for shift in ["sun", "mon", "idle"] {
+      expect run_command("s seal {shift}") == failure(3, "the file {file} is damaged or missing")
+    }
+
+    expect store_contents() == before
+    write_file(file, intact)
+    expect output("seal mon") == "mon: sealed with 3 passes\n"
+  })
+}
+
+test "a seal isn't stopped by another open shift's damage, nor a first one by a sealed shift's"
+    with scenarios {
+  with_store(() => {
+    run_all(["record mon a.log", "seal mon", "record tue b.log"])
+    (file, shift, line) = each(
+      ("s/000002.run", "mon", "mon: sealed with 3 passes\n"),
+      ("s/000001.run", "tue", "tue: sealed with 2 passes\n"),
+    )
+
+    damage(file)
+    expect output("seal {shift}") == line
+  })
+}

@@ -179,6 +179,16 @@ pub fn seal(folder: Folder, shift: Str) -> Size {
     last load returned was and keeps_other_shifts(was, now, shift)
   }
 
+  // Nothing is saved, and so nothing confirmed, until each file that may hold its passes has been
+  // read.
+  claim before save(_, _) {
+    last load returned was and every run: Run {
+      if was.open_run(shift) == run or (was.is_sealed(shift) and was.sealed_runs.has(run)) {
+        runs.verify(folder, run) returned _
+      }
+    }
+  }
+
   var pass_count = 0
   change(folder, (edit manifest) => {
     // Damage is best found now, while the shift can still be discarded and recorded again.
