@@ -36,6 +36,7 @@
     its line is printed, the refile survives a kill.
 20. No command removes or changes a file of mine, within the one limit that README.md gives.
 21. Every pass in a log and every ring in an area's file is taken, or the whole file is refused.
+22. A seal never confirms a shift whose passes can't be read.
 
 ## Other rules
 - A pass is its shift, its number and its cell. So two rollers in one shift need different numbers,
@@ -66,7 +67,8 @@
   says how many open shifts it left out.
 - A query opens all its files at once, and each open shift has one. So `--include-open` fails with
   exit code 4 if there are more open shifts than the system lets a program have files open.
-- A seal reads its shift's file first, and refuses if it's damaged.
+- A first seal reads just its shift's file, and refuses if that's damaged. A repeated seal names the
+  first damaged file that it meets, and changes wait while it reads.
 - A refile reads both shifts' files. If either is damaged, it exits with 3 and changes nothing.
 - A change whose command failed or was killed before it printed may show in `shifts` or a query, and
   yet be undone by a power cut. Running the command again makes it last. A refile, a discard or a

@@ -35,7 +35,7 @@ comment.
 |-|-|
 | `init` | Makes a store in a new or empty folder |
 | `record SHIFT [LOG]` | Adds all of a log, or of standard input, to a new or open shift. On a bad line it adds nothing |
-| `seal SHIFT` | Makes the shift final. The line that it prints is the confirmation, and it's safe to repeat |
+| `seal SHIFT` | Makes the shift final. The line that it prints is the confirmation, and it's safe to repeat. A repeat reads all the sealed files, and exits with 3 if any is damaged or missing |
 | `discard SHIFT` | Forgets a shift that isn't sealed |
 | `refile FROM TO` | Moves all of the open shift FROM's passes to the new or open shift TO, and forgets FROM. The line that it prints is the confirmation |
 | `query X1 Y1 X2 Y2 --need N` | Prints `X Y TOTAL` and a verdict for each cell between two corners, edges included, top row first |

@@ -193,10 +193,25 @@ pub fn seal(folder: Folder, shift: Str) -> Size {
   change(folder, (edit manifest) => {
     // Damage is best found now, while the shift can still be discarded and recorded again.
     if manifest.shifts.get(shift)?.state is some(:open(run)) { runs.verify(folder, run) }
+
+    // Merges may have moved a sealed shift's passes to any of the sealed runs.
+    if manifest.is_sealed(shift) { verify_all(folder, manifest.sealed_runs) }
     pass_count = manifest.seal(shift)
   })
 
   pass_count
+}
+
+fn verify_all(folder: Folder, listed: [Run]) {
+  claim if succeeds {
+    every run in listed { runs.verify(folder, run) returned _ }
+  }
+
+  for at, run in listed {
+    invariant every done in listed[..at] { runs.verify(folder, done) returned _ }
+
+    runs.verify(folder, run)
+  }
 }
 
 // Forgets an open shift and its passes.
