@@ -1488,3 +1488,13 @@ test "a seal isn't stopped by another open shift's damage, nor a first one by a 
     expect output("seal {shift}") == line
   })
 }
+
+test "a refile says how many passes both shifts had" with scenarios {
+  with_store(() => {
+    for shift in ["mon", "tue"] { _ = output("record {shift}", "0 0 1\n0 0 2\n") }
+    expect output("refile tue mon") == "mon: 2 in the shift, 2 repeated\n"
+
+    _ = output("record wed", "0 0 1\n0 0 2\n1 0 1\n")
+    expect output("refile wed mon") == "mon: 3 in the shift, 2 repeated\n"
+  })
+}
