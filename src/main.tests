@@ -1498,3 +1498,29 @@ test "a refile says how many passes both shifts had" with scenarios {
     expect output("refile wed mon") == "mon: 3 in the shift, 2 repeated\n"
   })
 }
+
+type Small = Int where 0 <= it <= 1
+type SmallLog = List<(Small, Small, RunNumber)>
+
+// Adds up what a query gives each cell that a small log can cover.
+fn sum_of_totals() -> Int {
+  cells = output("query 0 0 1 1 --need 1 --include-open").lines()[..4]
+  cells.sum(line => line.words().get(2)?.to_int() else panic("no total in {line}"))
+}
+
+test "a refile lowers the totals by just as many passes as it calls repeated" (
+  from: SmallLog,
+  to: SmallLog,
+) with scenarios {
+  with_store(() => {
+    for (shift, log) in [("mno", from), ("mon", to)] {
+      _ = output("record {shift}", log.map(((x, y, number)) => "{x} {y} {number}\n").join(""))
+    }
+
+    before = sum_of_totals()
+    line = output("refile mno mon")
+    after = sum_of_totals()
+    repeats = if after == before { "" } else { ", {before - after} repeated" }
+    expect line == "mon: {after} in the shift{repeats}\n"
+  })
+}

@@ -47,9 +47,11 @@ pub fn Model.apply(edit self, action: Action) -> Text? {
       if from == to or moved.is_sealed { return none }
       edit shift = @shifts.get_or_insert(to, Shift {})
       if shift.is_sealed { return none }
+      shared = moved.passes.count(pass => shift.passes.has(pass))
       shift.passes.add_all(moved.passes)
       @shifts.retain((other, _) => other != from)
-      "{to}: {@shifts[to].passes.size} in the shift\n"
+      repeats = if shared == 0 { "" } else { ", {shared} repeated" }
+      "{to}: {@shifts[to].passes.size} in the shift{repeats}\n"
     }
     :merge | :power_cut => ""
   }
