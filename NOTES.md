@@ -1,20 +1,14 @@
 # Notes
 
 ## Open questions
-- **Should a sealed shift ever be refiled, or refiled into?** TICKET.md doesn't list that among its
-  refusals, but rule 4 says that a sealed shift is final. So `refile` exits with 1, names the sealed
-  shift and changes nothing if FROM or TO is sealed. That goes even for a sealed FROM and a new TO,
-  and for a FROM that would add nothing to a sealed TO, just as `record` refuses an empty log there.
-- **If both shifts have the same cell and PASS number, is that one pass?** Here it is, by rule 2: it's
-  what recording the log under TO would have given. If they were really two runs that shared a
-  number, the cell's total falls by one, and a refile can't be undone.
+None.
 
 ## Rules that must always hold
 1. A report never misses a cell of my rectangle, even on an edge or a corner, and has none from
    outside it.
 2. No pass counts twice, however often I send it, retry a command or merge the files.
 3. Once my seal is confirmed, that shift survives a kill at any moment, even during a merge.
-4. A sealed shift is final: nothing adds to it or takes from it.
+4. A sealed shift is final: nothing adds to it or takes from it. A refile from or to one is refused.
 5. Ground with fewer passes than I require is never called finished, even if no roller has been there.
 6. A query jumps over the stretches of keys that lie outside my rectangle.
 7. A damaged file gives me an error, and never a wrong total.
@@ -30,7 +24,8 @@
     Once an area's line is printed, it survives a kill.
 15. No area command changes any pass or shift.
 16. Saving an area, a summary and patches never go through unrolled ground cell by cell.
-17. After a refile, TO has every pass that either shift had, and no other.
+17. After a refile, TO has every pass that either shift had, and no other. A cell and PASS number that
+    both had become one pass, and the refile's line says how many did.
 18. A refile changes no other shift, and no area.
 19. A kill during a refile leaves the store wholly as it was before, or wholly as it is after. Once
     its line is printed, the refile survives a kill.
@@ -69,6 +64,7 @@
   exit code 4 if there are more open shifts than the system lets a program have files open.
 - A first seal reads just its shift's file, and refuses if that's damaged. A repeated seal names the
   first damaged file that it meets, and changes wait while it reads.
+- A refile is refused even from a sealed shift to a new one, or if it would add nothing to a sealed one.
 - A refile reads both shifts' files. If either is damaged, it exits with 3 and changes nothing.
 - A change whose command failed or was killed before it printed may show in `shifts` or a query, and
   yet be undone by a power cut. Running the command again makes it last. A refile, a discard or a

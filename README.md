@@ -47,8 +47,9 @@ comment.
 | `forget NAME` | Removes an area |
 
 If a log went under the wrong shift, `refile` puts it right. Each pass keeps its cell and its PASS
-number, so one that both shifts had becomes one pass. A new TO is listed last, and otherwise TO keeps
-its place. It's refused if either shift is sealed.
+number, so one that both shifts had becomes one pass, and its cell's total falls by one. The line then
+says how many did, as in `mon: 2 in the shift, 2 repeated`. A new TO is listed last, and otherwise TO
+keeps its place. It's refused if either shift is sealed.
 
     $ printf '8 0 1\n9 0 1\n' | roller site record teu
     teu: 2 new, 0 repeated, 2 in the shift

@@ -181,8 +181,9 @@ fn seal(folder: Folder, shift: Str) {
 fn refile(folder: Folder, from: Str, to: Str) {
   claim before Console.print(_) { store.refile(folder, from, to) returned _ }
 
-  pass_count = store.refile(folder, from, to)
-  Console.print("{to}: {pass_count} in the shift")
+  refiled = store.refile(folder, from, to)
+  repeats = if refiled.repeat_count == 0 { "" } else { ", {refiled.repeat_count} repeated" }
+  Console.print("{to}: {refiled.shift_count} in the shift{repeats}")
 }
 
 fn merge(folder: Folder) {

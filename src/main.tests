@@ -1049,7 +1049,7 @@ test "a refile keeps a shift's place, lists a new one last, and frees the old na
 test "a refiled pass counts once, even if both shifts had it or it's sent again" with scenarios {
   with_store(() => {
     run_all(["record mon a.log", "record mno b.log"])
-    expect output("refile mno mon") == "mon: 4 in the shift\n"
+    expect output("refile mno mon") == "mon: 4 in the shift, 1 repeated\n"
     expect output("record mon b.log") == "mon: 0 new, 2 repeated, 4 in the shift\n"
     expect output("refile mon tue") == "tue: 4 in the shift\n"
     expect output("record tue a.log") == "tue: 0 new, 3 repeated, 4 in the shift\n"

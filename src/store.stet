@@ -107,9 +107,11 @@ spec fn is_in_log(pass: Pass, log: [Pass]) -> Bool {
   any line in log { line.key == pass.key and line.number == pass.number }
 }
 
-// Moves all of one open shift's passes to an open or new one, and returns how many that now has.
-// It's durable when this returns.
-pub fn refile(folder: Folder, from: Str, to: Str) -> Size {
+// A repeat is a pass that both shifts had.
+pub data Refiled { repeat_count: Size, shift_count: Size }
+
+// Moves all of one open shift's passes to an open or new one. It's durable when this returns.
+pub fn refile(folder: Folder, from: Str, to: Str) -> Refiled {
   // What's merged is `to`'s earlier run, and the passes of `from`'s run under `to`'s number.
   claim before write_merged(into, _, inputs, extra) {
     last load returned was
@@ -136,17 +138,30 @@ pub fn refile(folder: Folder, from: Str, to: Str) -> Size {
   claim if succeeds {
     last save(into, now) returned _
       and into.name == folder.name
-      and now.open_run(to)?.pass_count == result
+      and now.open_run(to)?.pass_count == result.shift_count
   }
 
-  var pass_count = 0
+  // Each pass that the two shifts have lost between them is counted as a repeat.
+  claim if succeeds {
+    last load returned was
+      and was.open_run(from) is some(run)
+      and result.shift_count + result.repeat_count
+        == run.pass_count + (was.open_run(to)?.pass_count else 0)
+  }
+
+  var refiled = Refiled { repeat_count: 0, shift_count: 0 }
   change(folder, (edit manifest) => {
-    moved = runs.read_passes(folder, manifest.run_to_refile(from, to))
-    pass_count = add_passes(folder, edit manifest, to, moved).shift_count
+    run = manifest.run_to_refile(from, to)
+    added = add_passes(folder, edit manifest, to, runs.read_passes(folder, run))
+    refiled = Refiled {
+      repeat_count: run.pass_count - added.new_count,
+      shift_count: added.shift_count,
+    }
+
     manifest.discard(from)
   })
 
-  pass_count
+  refiled
 }
 
 // Gives the passes this shift's number, and merges them with its own into a new run. They have to

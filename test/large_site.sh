@@ -49,7 +49,7 @@ check "$("$PROGRAM" site check road --need 8 | grep -c ' 8 ok$')" 4985
 # Two open shifts of 4 million passes share their first two runs, which count once after a refile.
 "$PROGRAM" site record wed log
 awk '{ print $1, $2, ($3 > 2 ? $3 + 2 : $3) }' log | "$PROGRAM" site record wde
-check "$("$PROGRAM" site refile wde wed)" 'wed: 5998000 in the shift'
+check "$("$PROGRAM" site refile wde wed)" 'wed: 5998000 in the shift, 2000000 repeated'
 check "$("$PROGRAM" site refile wed thu)" 'thu: 5998000 in the shift'
 "$PROGRAM" site query -500 -500 499 499 --need 14 --include-open > report
 check "$(grep -c ' 14 ok$' report)" 999000
