@@ -85,7 +85,7 @@ claim before runs.remove(folder, id) inside store.change {
   if store.save called {
     last store.save(into, saved) returned _ and into.name == folder.name and not saved.lists(id)
   } else {
-    last store.load(from) returned was and from.name == folder.name and id >= was.next_run_id
+    last store.load returned was and id >= was.next_run_id and not writing.write called
   }
 }
 
@@ -108,7 +108,7 @@ claim before areas.remove(folder, id) inside store.change {
       and into.name == folder.name
       and not saved.lists_area(id)
   } else {
-    last store.load(from) returned was and from.name == folder.name and id >= was.next_area_id
+    last store.load returned was and id >= was.next_area_id and not areas.write called
   }
 }
 
