@@ -222,11 +222,7 @@ fn verify_all(folder: Folder, listed: [Run]) {
     every run in listed { runs.verify(folder, run) returned _ }
   }
 
-  for at, run in listed {
-    invariant every done in listed[..at] { runs.verify(folder, done) returned _ }
-
-    runs.verify(folder, run)
-  }
+  for run in listed { runs.verify(folder, run) }
 }
 
 // Forgets an open shift and its passes.
