@@ -15,12 +15,14 @@ awk 'BEGIN {
 }' > log
 
 "$PROGRAM" site init
+cp log site/000001.run  # The user's own file has the store's first name.
 for shift in mon tue; do
   "$PROGRAM" site record $shift log
   check "$("$PROGRAM" site record $shift log)" "$shift: 0 new, 3999000 repeated, 3999000 in the shift"
   "$PROGRAM" site seal $shift
 done
 check "$("$PROGRAM" site merge)" 'nothing to merge'
+check "$("$PROGRAM" site seal mon)" 'mon: sealed with 3999000 passes'
 
 "$PROGRAM" site query -500 -500 499 499 --need 8 > report
 check "$(grep -c ' 8 ok$' report)" 999000
@@ -54,3 +56,5 @@ check "$("$PROGRAM" site refile wed thu)" 'thu: 5998000 in the shift'
 "$PROGRAM" site query -500 -500 499 499 --need 14 --include-open > report
 check "$(grep -c ' 14 ok$' report)" 999000
 check "$(grep -c ' 17 10 needs 4$' report)" 1000
+
+cmp log site/000001.run
