@@ -1,7 +1,9 @@
 # Notes
 
 ## Open questions
-None.
+- **Should other line separators in a comment be refused, as a carriage return is?** A vertical tab,
+  a form feed, U+0085 or U+2028 may look like a line's end in some editors. The ticket names only
+  CR, so they're still part of the comment, and so is whatever follows them.
 
 ## Rules that must always hold
 1. A report never misses a cell of my rectangle, even on an edge or a corner, and has none from
@@ -24,8 +26,8 @@ None.
     Once an area's line is printed, it survives a kill.
 15. No area command changes any pass or shift.
 16. Saving an area, a summary and patches never go through unrolled ground cell by cell.
-17. After a refile, TO has every pass that either shift had, and no other. A cell and PASS number that
-    both had become one pass, and the refile's line says how many did.
+17. After a refile, TO has every pass that either shift had, and no other. If both had the same cell
+    and PASS number, those become one pass, and the refile's line says how many did.
 18. A refile changes no other shift, and no area.
 19. A kill during a refile leaves the store wholly as it was before, or wholly as it is after. Once
     its line is printed, the refile survives a kill.
@@ -45,6 +47,8 @@ None.
   and changes nothing. It can be run again.
 - A damaged file of the store's stays in the folder, as mine would, if the command that replaced it
   was killed before it could remove it.
+- If a killed change had skipped a name of mine, and I take that file away before the next change,
+  what the kill left stays until the store reaches its number.
 - There's no way past a damaged sealed file. It can't be repaired, and once a merge needs it, each
   later seal warns, takes longer and adds a file.
 - A log has no end mark, so one that's cut short just after a newline is taken as whole. So is an
@@ -54,8 +58,7 @@ None.
 - A shift's or an area's name is one word, with no control characters. The two may share a name.
 - A log may have blank lines and `#` comments. Its last line has to end with a newline, since a line
   that was cut short could read as another pass.
-- In a log or an area's file, white space is a space, a tab, a form feed or a carriage return. Only a
-  newline ends a comment, so it goes on past a vertical tab or Unicode's line separator.
+- In a log or an area's file, white space is a space, a tab, a form feed or a carriage return.
 - An empty log opens a shift with no passes, which can be sealed. A shift that was never recorded
   can't be sealed, discarded or refiled.
 - A query's corners may come in any order. It exits with 0 even if cells are short, and its last line
@@ -64,7 +67,8 @@ None.
   exit code 4 if there are more open shifts than the system lets a program have files open.
 - A first seal reads just its shift's file, and refuses if that's damaged. A repeated seal names the
   first damaged file that it meets, and changes wait while it reads.
-- A refile is refused even from a sealed shift to a new one, or if it would add nothing to a sealed one.
+- A refile is refused even from a sealed shift to a new one, or if it would add nothing to a sealed
+  TO.
 - A refile reads both shifts' files. If either is damaged, it exits with 3 and changes nothing.
 - A change whose command failed or was killed before it printed may show in `shifts` or a query, and
   yet be undone by a power cut. Running the command again makes it last. A refile, a discard or a

@@ -100,7 +100,8 @@ use, or one that's named as its unfinished saves are, like `.000001.run.01234567
 A store is some run files that never change, and a manifest that lists them. A run has passes in
 Z-order, in checksummed blocks of 1,024, and an index of the blocks. A query works out the next key
 inside its rectangle, and jumps to that block. A change writes a new run, replaces the manifest in
-one step, and then removes the old runs. Changes take turns, and queries don't wait for them.
+one step, and then removes the old runs. Changes take turns, and queries don't wait for them. What a
+killed change left is known by its number and its contents, and the next change removes it.
 
 An area is a checksummed file of its rings, which the manifest lists and replaces as it does a run. A
 check follows the rings' edges down the rows to find the area's stretches of cells, and jumps to the
@@ -110,7 +111,8 @@ A typical pass takes 3 bytes. On a 4-core machine, 20 million passes took 3 s an
 With 40 million in the store, an 11 by 11 query read 6 of 39,063 blocks in 6 ms, and a report on all
 4 million cells took 0.8 s and 185 MB. `record` holds its log in memory and rewrites its shift's
 file, and a query holds its rectangle's totals. `refile` holds FROM's passes in memory and rewrites
-TO's file. Moving 20 million passes took about a second, and up to 600 MB.
+TO's file. Moving 20 million passes took about a second, and up to 600 MB. Sealing a shift again
+took 0.15 s with 20 million sealed passes in the store.
 
 Saving or checking an area takes time and memory for each row in which its shape changes, and for
 each edge that crosses that row. A square a million cells wide took 0.01 s to save, or to show as
@@ -143,11 +145,17 @@ area took 2.5 s and 290 MB.
 - Recording, sealing or discarding a shift leaves every other shift as it was. That a merge leaves
   the open shifts alone is only tested, and that includes the merge after a seal.
 - A refile fills TO and removes FROM in one step, and changes no other shift and no area. TO's place
-  in the list is only tested.
+  in the list is only tested. It counts as repeated just as many passes as the two shifts lost
+  between them.
 - Saving or forgetting an area leaves every shift, pass and other area as it was. An area changes in
   no other way, but that only `area` and `forget` do those things is only tested.
 - A run's or an area's file is safely on disk before the manifest lists it, and isn't written again.
-  It's removed only after a manifest without it is safely on disk.
+  Once it's listed, it's removed only after a manifest without it is safely on disk.
+- A new run or area is saved only where nothing has its name, so it overwrites no file of yours.
+- No command makes a shift or an area whose name has a default-ignorable character, going by the
+  standard library's list of them.
+- A seal is confirmed only after the shift's file has been put through the test for damage, or all
+  the sealed files if it's a repeat. That this finds the damage is only tested.
 - `seal`, `refile` and `area` print their line only after the change is safely on disk. What the line
   says, such as an area's number of cells, is only tested.
 - A command opens its store's folder once and keeps to it, so it can't stray into another store that
@@ -158,7 +166,8 @@ area took 2.5 s and 290 MB.
   is only tested.
 - The rules on changes let `init` save an empty store where it finds none. That it recognizes a store
   that's already there, and so never empties it, is only tested.
-- That your own files in the store's folder are left alone is only tested.
+- Telling your files from the store's is only tested, and so it's only tested that none of yours is
+  removed.
 - They suppose that each file still has the bytes that were written to it. Checksums look for
   damage, and can miss one random change in about four billion.
 - They trust the standard library to save the bytes that it's handed, all or nothing, and so that
@@ -185,6 +194,10 @@ area took 2.5 s and 290 MB.
 - Surviving a kill, a power cut or a failing disk at each file operation, in simulation. That takes
   in merges that leave an older file in place, files of several blocks, and the commands that come
   after. A script sends real kills at random moments.
+- That your files, links and folders stay as they are through generated sessions, under any of the
+  store's numbers, and that what a stopped command left among them is cleared away.
+- That each entry of a log or an area's file is taken or the file is refused, with any mix of line
+  ends.
 - Commands that run at the same time, damaged files, and a store that's moved while it's in use.
 - That a query stays quick when it reads hundreds of files, and that saving an area, a summary and
   patches are quick on ground a million cells wide.
