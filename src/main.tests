@@ -27,6 +27,14 @@ fn with_store(scene: fn()) {
   })
 }
 
+// Runs a test on a store whose files have these bytes, which are in hex.
+fn with_old_store(files: [(Str, Text)], scene: fn()) {
+  with_store(() => {
+    for (path, hex) in files { write_file(path, codec.from_hex(hex) else panic("bad hex")) }
+    scene()
+  })
+}
+
 // Runs a command on the store, expects it to succeed, and returns what it printed.
 fn output(command: Str, input: Str = "") -> Text {
   result = run_command("s {command}", input)
@@ -47,6 +55,20 @@ fn damage(path: Str, at: Size = 0) {
   var contents = scenarios.read_file_bytes(path) else panic("{path} should exist")
   contents[at] ^= 1
   write_file(path, contents)
+}
+
+// Repeats the test, pausing `command` before each of its file operations in turn to run
+// `meanwhile`. It has to make fewer than `limit` of them. The second result is none if it ended
+// with no pause.
+fn pause_at_each_operation<A, B>(
+  limit: Int,
+  command: concurrent fn() -> A,
+  meanwhile: concurrent fn() -> B,
+) -> (A, B?) {
+  operation = each(1..=limit)
+  (result, paused) = sim.pause_at_file_operation(operation, 1m, command, _ => meanwhile())
+  if operation == limit { expect paused is none }  // So no operation was left out.
+  (result, paused)
 }
 
 test "a pass counts once, however often it's sent" with scenarios {
@@ -222,8 +244,7 @@ test "a store that the first release wrote can still be read and changed" with s
     ),
   ]
 
-  with_store(() => {
-    for (path, hex) in files { write_file(path, codec.from_hex(hex) else panic("bad hex")) }
+  with_old_store(files, () => {
     expect output("shifts") == "mon sealed 3\nwed open 1\n" and output("areas") == ""
     expect output("area dot", dot) == "dot: 1 cell\n"
     expect output("record wed", "0 0 1\n") == "wed: 0 new, 1 repeated, 1 in the shift\n"
@@ -566,9 +587,7 @@ test "what a stopped command leaves behind doesn't get into a different one" wit
 
     // A command that didn't report success may have been done or not, but never in part.
     if result.exit_code == 0 or output("shifts") != model.shift_list() { model = with_first }
-    expect output("shifts") == model.shift_list()
-    expect output("query 0 0 2 1 --need 3 --include-open")
-      == model.report((0, 0, 2, 1), 3, includes_open: true)
+    expect_store_matches(model)
   })
 }
 
@@ -664,15 +683,7 @@ test "a link that's pointed at another store during a merge doesn't cost that st
     }
 
     point_link_at("s")
-    operation = each(1..=100)
-    (_, moved) = sim.pause_at_file_operation(
-      operation,
-      1m,
-      () => run_command("current merge"),
-      _ => point_link_at("t"),
-    )
-
-    if operation == 100 { expect moved is none }  // So no operation was left out.
+    _ = pause_at_each_operation(100, () => run_command("current merge"), () => point_link_at("t"))
     expect run_command("t shifts").stdout == "sun sealed 2\n"
   })
 }
@@ -712,10 +723,7 @@ test "a command keeps to one store, even if another takes its name meanwhile" wi
       :refile("tue", "wed"),
       :merge,
     )
-    operation = each(1..=100)
-    (result, swapped) =
-      sim.pause_at_file_operation(operation, 1m, () => command_for(action), _ => swap_stores())
-    if operation == 100 { expect swapped is none }  // So no operation was left out.
+    (result, swapped) = pause_at_each_operation(100, () => command_for(action), swap_stores)
     if swapped is none { return }
 
     // It's as if the command had run just before the swap, or just after it.
@@ -1000,12 +1008,10 @@ test "a check or a list of areas sees one moment, whatever changes while it wait
     )
 
     var answers: List<CommandResult> = [run_command(reading)]
-    operation = each(1..=30)
-    (result, later) = sim.pause_at_file_operation(
-      operation,
-      1m,
+    (result, later) = pause_at_each_operation(
+      30,
       () => run_command(reading),
-      _ => {
+      () => {
         changes.map(change => {
           _ = output(change)
           run_command(reading)
@@ -1013,7 +1019,6 @@ test "a check or a list of areas sees one moment, whatever changes while it wait
       },
     )
 
-    if operation == 30 { expect later is none }  // So no operation was left out.
     answers.extend(later else [])
     expect answers.has(result)
   })
@@ -1292,15 +1297,8 @@ test "a file of mine that takes the next name during a change isn't overwritten"
   with_store(() => {
     write_file("job.txt", triangle)
     (command, name) = each(("record mon a.log", "000001.run"), ("area job job.txt", "000001.area"))
-    operation = each(1..=80)
-    (result, was_put) = sim.pause_at_file_operation(
-      operation,
-      1m,
-      () => run_command("s {command}"),
-      _ => put_if_free(name, :log),
-    )
-
-    if operation == 80 { expect was_put is none }  // So no operation was left out.
+    (result, was_put) =
+      pause_at_each_operation(80, () => run_command("s {command}"), () => put_if_free(name, :log))
     if was_put != true { return }
 
     // If it came after the name was chosen, the command has to be run again.
@@ -1400,8 +1398,7 @@ test "a name with an invisible character keeps working while the store has it" w
     ("s/000001.area", "81f13aa102503bab69c0a7eea3028badf8b2000000000000"),
   ]
 
-  with_store(() => {
-    for (path, hex) in files { write_file(path, codec.from_hex(hex) else panic("bad hex")) }
+  with_old_store(files, () => {
     (mon, job) = ("mon\u{200b}", "job\u{200b}")
     expect output("record {mon}", "0 0 3\n") == "{mon}: 1 new, 0 repeated, 2 in the shift\n"
     expect output("refile tue {mon}") == "{mon}: 3 in the shift\n"
