@@ -1,74 +1,25 @@
 // These tests run the real main on a simulated machine.
-import codec
 import file_details
 import random
+import tasks
 import server/scenarios {
   CommandResult, check_all_or_nothing, check_concurrent, read_file, remove_file, run_command,
   write_file,
 }
-import sim
-import tasks
 import ./area_model { Sketch, area_cells, area_text }
 import ./model { Action, Corners, Line, Model, log_text, sweep }
-
-// Commands that print all that the logs below can put in the store.
-const whole_state: List<Text> = [
-  "s shifts",
-  "s query 0 0 1 1 --need 2",
-  "s query 0 0 1 1 --need 2 --include-open",
-]
+import ./commands/helpers {
+  area_state, damage, dot, failure, has_run, output, pause_at_each_operation, road, run_all,
+  store_contents, store_names, triangle, whole_state, with_old_store,
+}
 
 // Runs a test on a machine that has two logs, which share a pass, and an empty store in "s".
-fn with_store(scene: fn()) {
+pub fn with_store(scene: fn()) {
   logs: [(Str, [u8])] = [("a.log", "0 0 1\n1 0 1\n0 0 2\n"), ("b.log", "0 0 2\n1 1 2\n")]
   scenarios.run(main, autostart: false, files: logs, () => {
     run_all(["init"])
     scene()
   })
-}
-
-// Runs a test on a store whose files have these bytes, which are in hex.
-fn with_old_store(files: [(Str, Text)], scene: fn()) {
-  with_store(() => {
-    for (path, hex) in files { write_file(path, codec.from_hex(hex) else panic("bad hex")) }
-    scene()
-  })
-}
-
-// Runs a command on the store, expects it to succeed, and returns what it printed.
-fn output(command: Str, input: Str = "") -> Text {
-  result = run_command("s {command}", input)
-  expect result.exit_code == 0 and result.stderr == ""
-  result.stdout
-}
-
-fn run_all(commands: [Str]) {
-  for command in commands { _ = output(command) }
-}
-
-fn failure(exit_code: Int, message: Str) -> CommandResult {
-  CommandResult { exit_code, stderr: "roller: {message}\n" }
-}
-
-// Flips a bit, so a second call undoes the first.
-fn damage(path: Str, at: Size = 0) {
-  var contents = scenarios.read_file_bytes(path) else panic("{path} should exist")
-  contents[at] ^= 1
-  write_file(path, contents)
-}
-
-// Repeats the test, pausing `command` before each of its file operations in turn to run
-// `meanwhile`. It has to make fewer than `limit` of them. The second result is none if it ended
-// with no pause.
-fn pause_at_each_operation<A, B>(
-  limit: Int,
-  command: concurrent fn() -> A,
-  meanwhile: concurrent fn() -> B,
-) -> (A, B?) {
-  operation = each(1..=limit)
-  (result, paused) = sim.pause_at_file_operation(operation, 1m, command, _ => meanwhile())
-  if operation == limit { expect paused is none }  // So no operation was left out.
-  (result, paused)
 }
 
 test "a pass counts once, however often it's sent" with scenarios {
@@ -519,10 +470,6 @@ fn record_and_seal(edit model: Model, shift: Str, log: [Line]) {
   act(edit model, :seal(shift))
 }
 
-fn has_run(id: Int) -> Bool {
-  scenarios.read_file_bytes("s/{id.zero_pad(6)}.run") is not none
-}
-
 // "sun" is sealed in run 1, and is too large to be merged with "mon" in run 2 and the open "tue" in
 // run 3. Sealing "tue" merges the last two into run 4. Each shift covers the cells from (0, 0) to
 // (1, 0), and "mon" and "tue" have `size` passes there.
@@ -737,18 +684,6 @@ test "a command keeps to one store, even if another takes its name meanwhile" wi
   })
 }
 
-const dot = "outline 0 0 0 0 0 0\n"
-const triangle = "outline 0 0 2 0 0 2\n"
-
-// The ticket's example.
-const road = """
-  # the carriageway, a lay-by that overlaps it, and a manhole
-  hole 1 1 1 3 4 3 4 1
-  outline 0 0 8 0 8 2 2 5 0 5
-  outline 7 0 7 1 10 1 10 0 7 0
-
-  """
-
 test "areas are listed oldest first, and one that's replaced keeps its place" with scenarios {
   with_store(() => {
     write_file("road.txt", road)
@@ -820,7 +755,7 @@ test "a damaged area gives an error, and can be saved again or forgotten" with s
   })
 }
 
-// Has the ticket's road, and its log in an open shift.
+// Has the area `road`, and an open shift that has finished all but five of its cells.
 fn with_rolled_road(scene: fn()) {
   rows = ["222000001", "22221", "2222202", "210012222", "22222222222", "3222222222"]
   var log = List<Line>()
@@ -935,13 +870,6 @@ test "a square a million cells wide isn't gone through cell by cell" with scenar
     }
   })
 }
-
-const area_state: List<Text> = [
-  "s areas",
-  "s check job --need 2 --include-open",
-  "s shifts",
-  "s query 0 0 1 1 --need 2",
-]
 
 test "whatever fails, an area is saved or replaced whole or not at all" with scenarios {
   set_time_limit(120s)
@@ -1229,8 +1157,6 @@ fn put_if_free(name: Str, belonging: Belonging) -> Bool {
   true
 }
 
-fn store_names() -> List<Text> { scenarios.main_host().run_function(() => io.list_names("s")) }
-
 // Returns what has this name in the store's folder: its identity, its time and any contents.
 fn look_at(name: Str) -> (io.Stat?, List<u8>?) {
   stat = scenarios.main_host().run_function(() => Folder.open_to_read("s").stat(name))
@@ -1336,11 +1262,6 @@ test "a log doesn't count twice under a name with a zero-width space" with scena
     expect result.exit_code == 1 and result.stdout == "" and result.stderr.contains("U+200B")
     expect output("shifts") == "mon sealed 1\n"
   })
-}
-
-// Returns every name in the store's folder, and any contents.
-fn store_contents() -> List<(Text, List<u8>?)> {
-  store_names().map(name => (copy name, scenarios.read_file_bytes("s/{name}")))
 }
 
 test "a new name is refused by its first invisible character, and nothing changes" with scenarios {
