@@ -7,10 +7,14 @@ import server/scenarios {
   write_file,
 }
 import ./area_model { Sketch, area_cells, area_text }
-import ./model { Action, Corners, Line, Model, log_text, sweep }
+import ./model { Action, Line, Model, log_text, sweep }
 import ./commands/helpers {
   area_state, damage, dot, failure, has_run, output, pause_at_each_operation, road, run_all,
   store_contents, store_names, triangle, whole_state, with_old_store,
+}
+import ./commands/sessions {
+  Day, Near, Offset, Offsets, RunNumber, Runs, Site, Step, act, command_for, expect_reports_match,
+  expect_store_matches, reach, record_and_seal, tiered_store,
 }
 
 // Runs a test on a machine that has two logs, which share a pass, and an empty store in "s".
@@ -317,65 +321,6 @@ test "a merge can run beside any other command" with scenarios {
   })
 }
 
-fn command_for(action: Action) -> CommandResult {
-  match action {
-    :record(shift, log) => run_command("s record {shift}", log_text(log))
-    :seal(shift) => run_command("s seal {shift}")
-    :discard(shift) => run_command("s discard {shift}")
-    :refile(from, to) => run_command("s refile {from} {to}")
-    :merge => run_command("s merge")
-    :power_cut => {
-      scenarios.power_loss()
-      CommandResult {}
-    }
-  }
-}
-
-// Takes an action in both the store and the model.
-fn act(edit model: Model, action: Action) {
-  result = command_for(action)
-  expected = model.apply(action)
-  expect result.exit_code == if expected is none { 1 } else { 0 }
-
-  // What a merge prints depends on the files, and the model has none.
-  if action is not :merge { expect result.stdout == (expected else "") }
-}
-
-fn expect_reports_match(model: Model, corners: Corners, need: Int) {
-  expect output("shifts") == model.shift_list()
-  (x1, y1, x2, y2) = corners
-  for (includes_open, flag) in [(false, ""), (true, " --include-open")] {
-    for (view, expected) in model.reports(corners, need, includes_open) {
-      expect output("query {x1} {y1} {x2} {y2} --need {need} --show {view}{flag}") == expected
-    }
-  }
-}
-
-// With so few shifts, cells and numbers, steps often name the same ones.
-type Day = mon | tue | wed
-type Near = Int where -2 <= it <= 2
-type RunNumber = Int where 1 <= it <= 3
-
-type Step =
-  | record(Day, List<(Near, Near, RunNumber)>)
-  | seal(Day)
-  | discard(Day)
-  | refile(Day, Day)
-  | merge
-  | power_cut
-
-fn Step.action(self) -> Action {
-  match self {
-    :record(day, log) =>
-      :record(day.name, log.map(((x, y, number)) => (Int(x), Int(y), Int(number))))
-    :seal(day) => :seal(day.name)
-    :discard(day) => :discard(day.name)
-    :refile(from, to) => :refile(from.name, to.name)
-    :merge => :merge
-    :power_cut => :power_cut
-  }
-}
-
 type Steps = List<Step> where it.size <= 20
 
 test "after any commands, reports match a simple model" (
@@ -392,36 +337,9 @@ test "after any commands, reports match a simple model" (
   })
 }
 
-// A site is 33 cells square, and lies across the origin or in a corner of the grid.
-const reach = 16
-
-table Site     | x: Int                | y: Int {
-  middle       | 0                     | 0
-  top_left     | reach - (1 << 31)     | (1 << 31) - 1 - reach
-  bottom_right | (1 << 31) - 1 - reach | reach - (1 << 31)
-}
-
-type Offset = Int where -reach <= it <= reach
-type Patch = (Offset, Offset, Offset, Offset)
-
-fn Site.corners(self, patch: Patch) -> Corners {
-  (@x + patch.0, @y + patch.1, @x + patch.2, @y + patch.3)
-}
-
-// A log is a patch of ground, with one run over it or with some that have large numbers.
-type Runs = first | second | four
-
-fn Runs.numbers(self) -> List<Int> {
-  match self {
-    :first => [1]
-    :second => [2]
-    :four => [0, 1, 300, 4_294_967_295]
-  }
-}
-
 type LargeStep =
-  | record(Day, Patch, Runs)
-  | new_sealed_shift(Patch, Runs)
+  | record(Day, Offsets, Runs)
+  | new_sealed_shift(Offsets, Runs)
   | seal(Day)
   | discard(Day)
   | refile(Day, Day)
@@ -434,7 +352,7 @@ type LargeNeed = Int where 1 <= it <= 16
 test "reports match the model when files have several blocks, anywhere on the grid" (
   site: Site,
   steps: LargeSteps,
-  patch: Patch,
+  offsets: Offsets,
   need: LargeNeed,
 ) with scenarios {
   set_time_limit(120s)
@@ -461,25 +379,8 @@ test "reports match the model when files have several blocks, anywhere on the gr
       }
     }
 
-    expect_reports_match(model, site.corners(patch), need)
+    expect_reports_match(model, site.corners(offsets), need)
   })
-}
-
-fn record_and_seal(edit model: Model, shift: Str, log: [Line]) {
-  act(edit model, :record(shift, log))
-  act(edit model, :seal(shift))
-}
-
-// "sun" is sealed in run 1, and is too large to be merged with "mon" in run 2 and the open "tue" in
-// run 3. Sealing "tue" merges the last two into run 4. Each shift covers the cells from (0, 0) to
-// (1, 0), and "mon" and "tue" have `size` passes there.
-fn tiered_store(size: Int) -> Model {
-  var model = Model {}
-  record_and_seal(edit model, "sun", sweep((0, 0, 2, 1), List.filled_by(size / 2, n => n)))
-  log = sweep((0, 0, 1, 0), List.filled_by(size / 2, n => n))
-  record_and_seal(edit model, "mon", log)
-  act(edit model, :record("tue", log))
-  model
 }
 
 test "whatever fails in a merge that leaves an older file in place, no pass is lost or doubled"
@@ -647,13 +548,6 @@ fn swap_stores() {
   rename("aside", "t")
 }
 
-// Expects the store in "s" to hold just what the model does.
-fn expect_store_matches(model: Model) {
-  expect output("shifts") == model.shift_list()
-  expect output("query 0 0 2 1 --need 3 --include-open")
-    == model.report((0, 0, 2, 1), 3, includes_open: true)
-}
-
 test "a command keeps to one store, even if another takes its name meanwhile" with scenarios {
   set_time_limit(120s)
   with_store(() => {
@@ -797,7 +691,7 @@ test "a check's map fits the cells that the holes have left" with scenarios {
 }
 
 type Sketches = List<Sketch<Offset>> where 1 <= it.size <= 3
-type Sweeps = List<(Patch, Runs)> where it.size <= 4
+type Sweeps = List<(Offsets, Runs)> where it.size <= 4
 
 test "checks of any area match the model, on files of several blocks, anywhere on the grid" (
   site: Site,
@@ -1046,7 +940,7 @@ test "a refile that meets damage in either shift changes nothing" with scenarios
 
 test "a refile matches the model when both shifts have several blocks, anywhere on the grid" (
   site: Site,
-  patch: Patch,
+  offsets: Offsets,
   by: Runs,
 ) with scenarios {
   set_time_limit(120s)
@@ -1056,9 +950,9 @@ test "a refile matches the model when both shifts have several blocks, anywhere 
       act(edit model, :record(shift, sweep(site.corners((-reach, -reach, reach, reach)), [number])))
     }
 
-    act(edit model, :record("tue", sweep(site.corners(patch), by.numbers())))
+    act(edit model, :record("tue", sweep(site.corners(offsets), by.numbers())))
     act(edit model, each(:refile("mon", "tue"), :refile("tue", "mon")))
-    expect_reports_match(model, site.corners(patch), 3)
+    expect_reports_match(model, site.corners(offsets), 3)
   })
 }
 
