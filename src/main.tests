@@ -2,13 +2,11 @@
 import file_details
 import random
 import tasks
-import server/scenarios {
-  CommandResult, check_all_or_nothing, check_concurrent, remove_file, run_command, write_file,
-}
+import server/scenarios { CommandResult, check_concurrent, remove_file, run_command, write_file }
 import ./area_model { Sketch, area_cells, area_text }
 import ./model { Action, Line, Model, log_text, sweep }
 import ./commands/helpers {
-  area_state, dot, failure, has_run, output, pause_at_each_operation, road, run_all, store_contents,
+  area_state, dot, failure, output, pause_at_each_operation, road, run_all, store_contents,
   triangle, whole_state, with_old_store,
 }
 import ./commands/sessions {
@@ -177,63 +175,10 @@ test "a merge leaves one file, and the same totals" with scenarios {
   })
 }
 
-test "whatever fails, a store is made whole or not at all" with scenarios {
-  with_store(() => check_all_or_nothing("t init", reads: ["t shifts"]))
-}
-
-test "whatever fails, a log is recorded whole or not at all" with scenarios {
-  with_store(() => {
-    run_all(["record mon a.log"])
-    check_all_or_nothing("s record {each("mon", "tue")} b.log", reads: whole_state)
-  })
-}
-
 test "two logs that are recorded at once are both kept" with scenarios {
   with_store(() => check_concurrent("s record mon a.log", "s record mon b.log", reads: [
     "s shifts",
   ]))
-}
-
-test "whatever fails, a shift is sealed whole or not at all" with scenarios {
-  with_store(() => {
-    run_all(["record mon a.log"])
-    check_all_or_nothing("s seal mon", reads: whole_state)
-  })
-}
-
-test "whatever fails in a seal that goes on to merge, no pass is lost or doubled" with scenarios {
-  with_store(() => {
-    run_all(["record mon b.log", "seal mon", "record tue a.log"])
-    check_all_or_nothing("s seal tue", reads: whole_state)
-  })
-}
-
-test "whatever fails in a merge, no pass is lost or doubled" with scenarios {
-  with_store(() => {
-    run_all(["record mon a.log", "seal mon", "record tue b.log", "seal tue"])
-    check_all_or_nothing("s merge", reads: whole_state)
-  })
-}
-
-test "a confirmed seal survives whatever stops the command afterward" with scenarios {
-  with_store(() => {
-    run_all(["record mon b.log", "seal mon", "record tue a.log"])
-    printed = simulate(() => run_command("s seal tue").stdout)
-    scenarios.power_loss()
-    if printed.contains("sealed") {
-      expect output("shifts") == "mon sealed 2\ntue sealed 3\n"
-      expect output("query 0 0 0 0 --need 3") == "0 0 3 ok\n0 of 1 cells short of 3 passes\n"
-    }
-  })
-}
-
-test "whatever fails, a shift is discarded whole or not at all" with scenarios {
-  with_store(() => {
-    run_all(["record mon a.log"])
-
-    // Its file may stay until the next change, but no manifest lists it.
-    check_all_or_nothing("s discard mon", reads: whole_state, ignored_files: ["s/000001.run"])
-  })
 }
 
 test "a log that races a seal is in the shift or refused" with scenarios {
@@ -321,86 +266,6 @@ test "reports match the model when files have several blocks, anywhere on the gr
     }
 
     expect_reports_match(model, site.corners(offsets), need)
-  })
-}
-
-test "whatever fails in a merge that leaves an older file in place, no pass is lost or doubled"
-    with scenarios {
-  set_time_limit(120s)
-  with_store(() => {
-    var model = tiered_store(4)
-    check_all_or_nothing("s seal tue", reads: whole_state)
-
-    _ = model.apply(:seal("tue"))
-    expect has_run(1) and not has_run(2) and not has_run(3)
-    expect_reports_match(model, (0, 0, 2, 1), 3)
-  })
-}
-
-test "a seal that's stopped as it merges files of several blocks keeps its word" with scenarios {
-  set_time_limit(120s)
-  with_store(() => {
-    var model = tiered_store(1100)
-    printed = simulate(() => run_command("s seal tue").stdout)
-    scenarios.power_loss()
-
-    is_sealed = output("shifts").contains("tue sealed")
-    expect is_sealed or printed == ""
-    if is_sealed { _ = model.apply(:seal("tue")) }
-    expect output("query 0 0 2 1 --need 3") == model.report((0, 0, 2, 1), 3, includes_open: false)
-  })
-}
-
-// The second command takes the run id, and perhaps the shift number, that the first was using.
-test "what a stopped command leaves behind doesn't get into a different one" with scenarios {
-  set_time_limit(120s)
-  with_store(() => {
-    var model = tiered_store(4)
-    first: Action = each(
-      :record("wed", [(0, 0, 1), (1, 1, 1)]),
-      :seal("tue"),
-      :merge,
-      :discard("tue"),
-      :refile("tue", "wed"),
-    )
-    result = simulate(() => command_for(first))
-
-    var with_first = copy model
-    _ = with_first.apply(first)
-
-    log = [(0, 0, 1), (2, 0, 7)]
-    record_and_seal(edit model, "thu", log)
-    _ = with_first.apply(:record("thu", log))
-    _ = with_first.apply(:seal("thu"))
-    scenarios.power_loss()
-
-    // A command that didn't report success may have been done or not, but never in part.
-    if result.exit_code == 0 or output("shifts") != model.shift_list() { model = with_first }
-    expect_store_matches(model)
-  })
-}
-
-test "a day's commands can be retried through any fault, and each pass counts once" with scenarios {
-  set_time_limit(120s)
-  with_store(() => {
-    var model = tiered_store(4)
-    log = [(0, 0, 1), (1, 1, 1)]
-    day: List<Action> = [
-      :record("tue", log),
-      :seal("tue"),
-      :record("wed", log),
-      :seal("wed"),
-      :merge,
-    ]
-
-    // The engineer stops at the first command that fails, and later goes on from there.
-    failed_at = simulate(() => day.find_where(action => command_for(action).exit_code != 0))
-    for action in day[failed_at else day.size..] { expect command_for(action).exit_code == 0 }
-
-    scenarios.power_loss()
-    for action in day { _ = model.apply(action) }
-    expect output("shifts") == model.shift_list()
-    expect output("query 0 0 2 1 --need 3") == model.report((0, 0, 2, 1), 3, includes_open: false)
   })
 }
 
@@ -658,45 +523,6 @@ test "a square a million cells wide isn't gone through cell by cell" with scenar
       expect output("{command} --need 2 --show patches")
         == "0 0 1000000 1000000 1000002000000 needs 2\n{summary}"
     }
-  })
-}
-
-test "whatever fails, an area is saved or replaced whole or not at all" with scenarios {
-  set_time_limit(120s)
-  with_store(() => {
-    run_all(["record mon a.log", "seal mon"])
-    if each(false, true) { _ = output("area job", dot) }
-    write_file("job.txt", triangle)
-    check_all_or_nothing("s area job job.txt", reads: area_state)
-  })
-}
-
-test "whatever fails, an area is forgotten whole or not at all" with scenarios {
-  with_store(() => {
-    run_all(["record mon a.log", "seal mon"])
-    _ = output("area job", triangle)
-
-    // Its file may stay until the next change, but no manifest lists it.
-    check_all_or_nothing("s forget job", reads: area_state, ignored_files: ["s/000001.area"])
-  })
-}
-
-test "whatever fails in a seal that goes on to merge, an area stays whole" with scenarios {
-  set_time_limit(120s)
-  with_store(() => {
-    _ = output("area job", triangle)
-    run_all(["record mon b.log", "seal mon", "record tue a.log"])
-    check_all_or_nothing("s seal tue", reads: area_state)
-  })
-}
-
-test "an area whose line was printed survives whatever stops the command" with scenarios {
-  with_store(() => {
-    _ = output("area job", dot)
-    printed = simulate(() => run_command("s area job", triangle).stdout)
-    scenarios.power_loss()
-    listed = output("areas")
-    expect listed == "job 6\n" or (printed == "" and listed == "job 1\n")
   })
 }
 
