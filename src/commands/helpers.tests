@@ -1,9 +1,7 @@
 // What the tests of commands share. Each of them has its store in "s".
-import codec
 import io
 import sim
 import server/scenarios { CommandResult, run_command, write_file }
-import ../main { with_store }
 
 // Runs a command on the store, expects it to succeed, and returns what it printed.
 pub fn output(command: Str, input: Str = "") -> Text {
@@ -63,14 +61,6 @@ pub fn damage(path: Str, at: Size = 0) {
   var contents = scenarios.read_file_bytes(path) else panic("{path} should exist")
   contents[at] ^= 1
   write_file(path, contents)
-}
-
-// Runs a test on a store whose files have these bytes, which are in hex.
-pub fn with_old_store(files: [(Str, Text)], scene: fn()) {
-  with_store(() => {
-    for (path, hex) in files { write_file(path, codec.from_hex(hex) else panic("bad hex")) }
-    scene()
-  })
 }
 
 // Repeats the test, pausing `command` before each of its file operations in turn to run
