@@ -17,6 +17,16 @@ test "a manifest that has been emptied or zeroed isn't taken for an empty store"
   })
 }
 
+test "a store that has lost only its manifest is taken for no store" with scenarios {
+  with_store(() => {
+    run_all(["record mon a.log", "seal mon"])
+    remove_file("s/manifest")
+    command = each("shifts", "merge", "record tue b.log", "query 0 0 1 1 --need 1")
+    expect run_command("s {command}") == failure(1, "there's no store in s")
+    expect has_run(1)
+  })
+}
+
 test "a damaged file gives an error, and no report" with scenarios {
   with_store(() => {
     run_all(["record mon a.log", "seal mon"])

@@ -1,7 +1,7 @@
 // Reading a log or an area's file, and refusing a bad one.
 import server/scenarios { run_command }
 import ../main { with_store }
-import ./helpers { dot, failure, output, road, store_contents }
+import ./helpers { dot, failure, output, road, store_contents, triangle }
 
 test "a log with a bad line records nothing" with scenarios {
   with_store(() => {
@@ -48,5 +48,46 @@ test "a carriage return doesn't hide passes or rings behind a comment" with scen
     expect result.exit_code == 1 and result.stdout == ""
     expect result.stderr.contains(line) and result.stderr.contains("carriage return")
     expect store_contents() == before
+  })
+}
+
+test "only a newline ends a comment" with scenarios {
+  with_store(() => {
+    separator = each("\u{b}", "\u{c}", "\u{85}", "\u{2028}")
+    expect output("record mon", "0 0 1 # turning{separator}1 1 1\n")
+      == "mon: 1 new, 0 repeated, 1 in the shift\n"
+    expect output("area job", "{dot}# the ramp{separator}{triangle}") == "job: 1 cell\n"
+  })
+}
+
+const bad_coordinate = "X and Y have to be integers from -2147483648 to 2147483647"
+const bare_return = "it goes on after a carriage return, but only a newline ends a line"
+
+test "each kind of bad line in a log has its message" with scenarios {
+  with_store(() => {
+    (line, problem): (Str, Str) = each(
+      ("0 0\n", "expected X Y PASS"),
+      ("0 x 1\n", bad_coordinate),
+      ("0 0 -1\n", "PASS has to be an integer from 0 to 4294967295"),
+      ("0 0 1", "it doesn't end with a newline, so the log may have been cut short"),
+      ("0 0\r1\n", bare_return),
+    )
+
+    expect run_command("s record mon", "\n{line}")
+      == failure(1, "nothing was recorded: line 2: {problem}")
+  })
+}
+
+test "each kind of bad line in an area's file has its message" with scenarios {
+  with_store(() => {
+    (line, problem): (Str, Str) = each(
+      ("hole 0 0\n", "expected outline or hole, and then three or more corners X Y"),
+      ("hole 0 0 1 1 2 x\n", bad_coordinate),
+      ("hole 0 0 1 1 2 2", "it doesn't end with a newline, so the file may have been cut short"),
+      ("hole 0 0\r1 1 2 2\n", bare_return),
+    )
+
+    expect run_command("s area job", "\n{line}")
+      == failure(1, "the area wasn't saved: line 2: {problem}")
   })
 }
