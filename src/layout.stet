@@ -7,6 +7,7 @@ import ./blocks
 import ./index { Block, Index }
 import ./passes { Pass, is_set }
 import ./runs { Run }
+import ./store_files { NumberedFile }
 
 pub spec data RunFile {
   run: Run,
@@ -27,7 +28,7 @@ pub spec fn are_on_disk(files: [RunFile]) -> Bool {
 }
 
 pub spec fn RunFile.belongs_to(self, folder: Folder, run: Run) -> Bool {
-  @run == run and @name == folder.name_of(runs.file_name(run.id)) and @is_valid()
+  @run == run and @name == folder.name_of(NumberedFile(:run, run.id).name()) and @is_valid()
 }
 
 pub spec fn belong_to(files: [RunFile], folder: Folder, listed: [Run]) -> Bool {

@@ -6,9 +6,9 @@ import ./areas
 import ./manifest
 import ./report
 import ./roller_log
-import ./runs
 import ./shapes
 import ./store
+import ./store_files
 import ./wording
 import ./writing
 import ./zorder { Cell, Rectangle }
@@ -46,9 +46,8 @@ claim never uses files except [
   Folder.lock,
   store.save,
   writing.write,
-  runs.remove,
   areas.write,
-  areas.remove,
+  store.remove,
   store.remove_unfinished,
 ]
 
@@ -80,16 +79,21 @@ claim before store.save(_, now) inside store.change, store.create {
     or (last store.load returned was and manifest.never_reuses_numbers(was, now))
 }
 
-// A run is removed only once a manifest that doesn't list it is durable, or if none ever has.
-claim before runs.remove(folder, id) inside store.change {
+// A run or an area is removed only once a manifest that doesn't list it is durable, or if none ever
+// has.
+claim before store.remove(folder, file) inside store.change {
   if store.save called {
-    last store.save(into, saved) returned _ and into.name == folder.name and not saved.lists(id)
+    last store.save(into, saved) returned _ and into.name == folder.name and not saved.lists(file)
   } else {
-    last store.load returned was and id >= was.next_run_id and not writing.write called
+    last store.load returned was
+      and file.id >= (if file.kind is :run { was.next_run_id } else { was.next_area_id })
+      and not writing.write called
+      and not areas.write called
   }
 }
 
-// An area's file follows the same three rules, so a kill leaves the old area or the new one.
+// An area's file follows the rules on saving and writing a run too, so a kill leaves the old area
+// or the new one.
 claim before store.save(folder, now) {
   not store.load called
     or (last store.load(folder) returned was and store.lists_only_durable_areas(folder, was, now))
@@ -100,16 +104,6 @@ claim before areas.write(_, id, _, _) inside store.change {
     and id >= was.next_area_id
     and not areas.write called
     and not store.save called
-}
-
-claim before areas.remove(folder, id) inside store.change {
-  if store.save called {
-    last store.save(into, saved) returned _
-      and into.name == folder.name
-      and not saved.lists_area(id)
-  } else {
-    last store.load returned was and id >= was.next_area_id and not areas.write called
-  }
 }
 
 // No area is lost or altered, unless it's the one that's being saved or forgotten.
@@ -281,7 +275,7 @@ fn main() -> u8 {
       shapes.BadShape(problem) => io.report(refused, "roller: the area wasn't saved: {problem}")
       manifest.Refusal(refusal) => io.report(refused, "roller: {refusal}")
       store.FolderError(problem) => io.report(refused, "roller: {problem}")
-      runs.Damaged(damage) => io.report(damaged, "roller: {damage}")
+      store_files.Damaged(damage) => io.report(damaged, "roller: {damage}")
       areas.DamagedArea(damage) => io.report(damaged, "roller: {damage}")
       io.Error(failure) => io.report(io_failed, "roller: {failure}")
     }

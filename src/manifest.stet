@@ -6,6 +6,7 @@ import crc
 import unicode
 import ./areas { Area }
 import ./runs { Run }
+import ./store_files { FileKind, NumberedFile }
 
 pub type Manifest {
   pub readonly shifts: Map<Text, Shift>,  // by name, oldest first
@@ -50,9 +51,10 @@ proof fn later_shifts_have_larger_numbers(shifts: [Shift]) {
   if shifts.size > 1 { later_shifts_have_larger_numbers(shifts[..shifts.size - 1]) }
 }
 
-// A new run never takes the file of a listed one.
-pub proof fn next_run_id_is_free(manifest: Manifest) {
-  claim not manifest.lists(manifest.next_run_id)
+// A new run or area never takes the file of a listed one.
+pub proof fn next_ids_are_free(manifest: Manifest) {
+  claim not manifest.lists(NumberedFile(:run, manifest.next_run_id))
+  claim not manifest.lists(NumberedFile(:area, manifest.next_area_id))
 }
 
 pub Manifest is Bytes { is_saved = true }
@@ -120,13 +122,27 @@ pub spec fn Manifest.has_run(self, run: Run) -> Bool {
   @sealed_runs.has(run) or any name: Text { @open_run(name) == run }
 }
 
-pub fn Manifest.lists(self, id: Size) -> Bool {
+pub fn Manifest.lists(self, file: NumberedFile) -> Bool {
   claim every run: Run {
-    if @has_run(run) and run.id == id { result }
+    if @has_run(run) and file == NumberedFile(:run, run.id) { result }
   }
 
-  @sealed_runs.any(run => run.id == id)
-    or @shifts.any((_, shift) => shift.state is :open(run) and run.id == id)
+  claim every _, area in @areas {
+    if file == NumberedFile(:area, area.id) { result }
+  }
+
+  match file.kind {
+    :run => @sealed_runs.any(run => run.id == file.id)
+      or @shifts.any((_, shift) => shift.state is :open(run) and run.id == file.id)
+    :area => @areas.any((_, area) => area.id == file.id)
+  }
+}
+
+pub fn Manifest.next_id(self, kind: FileKind) -> Size {
+  match kind {
+    :run => @next_run_id
+    :area => @next_area_id
+  }
 }
 
 // Gives up the ids below these, so that no new file gets one.
@@ -247,8 +263,6 @@ pub fn Manifest.replace_sealed_runs(edit self, from: Size, merged: Run) {
 pub fn Manifest.area(self, name: Str) -> Area {
   @areas.get(name) else fail Refusal.no_such_area(name)
 }
-
-pub fn Manifest.lists_area(self, id: Size) -> Bool { @areas.any((_, area) => area.id == id) }
 
 // Returns the id for this area's next file.
 pub fn Manifest.area_to_save(self, name: Str) -> Size {

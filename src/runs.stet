@@ -8,6 +8,7 @@ import ./blocks
 import ./index { Index }
 import ./layout { RunFile, has_block }
 import ./passes { Pass, is_set }
+import ./store_files { Damaged, NumberedFile }
 import ./windows { Window, whole_grid }
 
 pub data Run {
@@ -18,25 +19,9 @@ pub data Run {
   index_checksum: u32,
 }
 
-// A file of the store doesn't hold what was written to it.
-pub data Damaged { file: Text }
-
-Damaged is Shown {
-  fn text(self) -> LogLine { "the file {@file} is damaged or missing" }
-}
-
-pub fn file_name(id: Size) -> Text { "{id.zero_pad(6)}.run" }
-
-// Returns none for a file that isn't a run.
-pub fn id_of(name: Str) -> Size? {
-  digits = try name.strip_suffix(".run")
-  id = try Size.of(try digits.to_int())
-  if file_name(id) == name { id } else { none }
-}
-
-// Whether the file with this id ends with an index of all that comes before, as only a run does.
-pub fn is_run_file(folder: Folder, id: Size) -> Bool {
-  file = folder.open(file_name(id)) catch io.Error { reason: :denied, .. } { return false }
+// Whether the file ends with an index of all that comes before, as only a run does.
+pub fn is_run_file(folder: Folder, name: Str) -> Bool {
+  file = folder.open(name) catch io.Error { reason: :denied, .. } { return false }
   size = file.size()
 
   // The index has under 48 bytes for each block, and all blocks but the last have over 3,000.
@@ -49,13 +34,6 @@ pub fn is_run_file(folder: Folder, id: Size) -> Bool {
   }
 
   false
-}
-
-pub fn remove(folder: Folder, id: Size) {
-  claim before Folder.remove(_, name, _) { name == file_name(id) }
-  claim never uses files except [Folder.remove]
-
-  folder.remove(file_name(id))
 }
 
 // Reads those passes of a run that lie in a window. It goes on working if the file is removed.
@@ -101,7 +79,7 @@ pub fn open(folder: Folder, run: Run, window: Window = whole_grid) -> Reader {
     }
   }
 
-  name = file_name(run.id)
+  name = NumberedFile(:run, run.id).name()
   file = folder.open(name) catch io.Error { reason: :missing, .. } {
     fail Damaged { file: folder.name_of(name) }
   }

@@ -88,29 +88,19 @@ test "a run's file is known by its contents, and one with a byte less or more is
   // The smallest passes leave the least room for the index.
   pass_count = each(0, 1, 1024, 1025, 100_000)
   _ = write_run(1, 1024, List.filled_by(pass_count, i => Pass { key: u64(i), shift: 0, number: 0 }))
-  expect is_run_file(working_folder(), 1)
+  expect is_run_file(working_folder(), "000001.run")
 
   intact = io.read("000001.run")
   for changed in [copy intact[1..], copy intact[..intact.size - 1], concat([intact, "\n"])] {
     io.save("000001.run", changed)
-    expect not is_run_file(working_folder(), 1)
+    expect not is_run_file(working_folder(), "000001.run")
   }
 }
 
 test "a file that I may not read isn't taken for a run" {
   _ = write_run(1, 1024, square(2))
   Fs.denied = ["000001.run"]
-  expect not is_run_file(working_folder(), 1)
-}
-
-expect id_of("000012.run") == 12 and id_of("1234567.run") == 1_234_567
-expect ["12.run", "+00012.run", "000012.run.bak", "manifest"].all(name => id_of(name) is none)
-
-// The proofs name a run's file by `file_name` too, so they wouldn't notice two runs that shared
-// one.
-test "each run has a file name of its own" (id: Size) {
-  expect id_of(file_name(id)) == id
-  expect Folder.open_or_create("s").name_of(file_name(id)) == "s/{file_name(id)}"
+  expect not is_run_file(working_folder(), "000001.run")
 }
 
 test "bytes that match their checksum, but aren't an index or a block, are damage" {

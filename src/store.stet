@@ -17,15 +17,14 @@ import ./manifest as manifests {
 }
 import ./merging { Merger }
 import ./passes { Pass, into_set }
-import ./runs { Damaged, Run }
+import ./runs { Run }
 import ./shapes { BadShape, Shape }
+import ./store_files { Damaged, FileKind, NumberedFile, manifest_name }
 import ./totals { Totals }
 import ./tracing
 import ./windows { Window, whole_grid }
 import ./writing { Written }
 import ./zorder { Rectangle }
-
-const manifest_name = "manifest"
 
 pub type FolderError = not_a_store(Text) | not_empty(Text)
 
@@ -280,7 +279,7 @@ pub fn save_area(folder: Folder, name: Str, shape: Shape) -> Size {
   cell_count = Size(ground.cell_count())
   change(folder, (edit manifest) => {
     id = manifest.area_to_save(name)
-    if holds_area(folder, id) { areas.remove(folder, id) }  // A killed change left it.
+    make_way(folder, NumberedFile(:area, id))
     manifest.put_area(name, areas.write(folder, id, shape, cell_count))
   })
 
@@ -597,8 +596,8 @@ fn write_merged(
   }
 
   id = manifest.next_run_id
-  if manifest.lists(id) { panic("a new run would overwrite a listed one") }
-  if holds_run(folder, id) { runs.remove(folder, id) }
+  if manifest.lists(NumberedFile(:run, id)) { panic("a new run would overwrite a listed one") }
+  make_way(folder, NumberedFile(:run, id))
 
   var merger = merging.open(folder, inputs, whole_grid, extra)
   written = writing.write(folder, id, edit merger)
@@ -617,36 +616,61 @@ fn write_merged(
 
 // Moves the next ids past those whose file names the user has taken.
 fn skip_taken_ids(folder: Folder, edit manifest: Manifest) {
-  var run_id = manifest.next_run_id, area_id = manifest.next_area_id
-  while folder.exists(runs.file_name(run_id)) and not holds_run(folder, run_id) { run_id += 1 }
-  while folder.exists(areas.file_name(area_id)) and not holds_area(folder, area_id) { area_id += 1 }
+  run_id = first_usable_id(folder, :run, manifest.next_run_id)
+  area_id = first_usable_id(folder, :area, manifest.next_area_id)
   manifest.skip_to(run_id, area_id)
+}
+
+fn first_usable_id(folder: Folder, kind: FileKind, from: Size) -> Size {
+  claim if succeeds { result >= from }
+
+  var id = from
+  while is_taken(folder, NumberedFile(kind, id)) { id += 1 }
+  id
+}
+
+fn is_taken(folder: Folder, file: NumberedFile) -> Bool {
+  folder.exists(file.name()) and not looks_like_ours(folder, file)
+}
+
+// Removes any file that a killed change left under the id that's about to be used.
+fn make_way(folder: Folder, file: NumberedFile) {
+  if looks_like_ours(folder, file) { remove(folder, file) }
 }
 
 // Removes the files that this change has replaced, and those that a killed one left. The user's may
 // have such names too, so those are told by their contents, and by an id that has been reached.
 fn remove_unlisted(folder: Folder, was: Manifest, now: Manifest) {
   for name in folder.list_names() {
-    if runs.id_of(name) is some(id) and id <= now.next_run_id and not now.lists(id) {
-      is_own = if was.lists(id) { is_plain_file(folder, name) } else { holds_run(folder, id) }
-      if is_own { runs.remove(folder, id) }
+    file = NumberedFile.named(name) else continue
+    if file.id > now.next_id(file.kind) or now.lists(file) { continue }
+
+    is_ours = if was.lists(file) {
+      is_plain_file(folder, name)
+    } else {
+      looks_like_ours(folder, file)
     }
 
-    if areas.id_of(name) is some(id) and id <= now.next_area_id and not now.lists_area(id) {
-      is_own = if was.lists_area(id) { is_plain_file(folder, name) } else { holds_area(folder, id) }
-      if is_own { areas.remove(folder, id) }
-    }
+    if is_ours { remove(folder, file) }
   }
 
   remove_unfinished(folder)
 }
 
-fn holds_run(folder: Folder, id: Size) -> Bool {
-  is_plain_file(folder, runs.file_name(id)) and runs.is_run_file(folder, id)
+fn remove(folder: Folder, file: NumberedFile) {
+  claim before Folder.remove(_, name, _) { name == file.name() }
+  claim never uses files except [Folder.remove]
+
+  folder.remove(file.name())
 }
 
-fn holds_area(folder: Folder, id: Size) -> Bool {
-  is_plain_file(folder, areas.file_name(id)) and areas.is_area_file(folder, id)
+// Whether it's a plain file, with the contents of a run or an area as its name says.
+fn looks_like_ours(folder: Folder, file: NumberedFile) -> Bool {
+  name = file.name()
+  is_plain_file(folder, name) and match file.kind {
+    :run => runs.is_run_file(folder, name)
+    :area => areas.is_area_file(folder, name)
+  }
 }
 
 // The store makes no links, folders or pipes.
@@ -672,7 +696,5 @@ fn is_unfinished_save(name: Str) -> Bool {
 
   (target, _random_digits) = name.trim_prefix(".").trim_suffix(".saving~").cut_last('.')
   file_trees.is_unfinished(name)
-    and (target == manifest_name
-      or runs.id_of(target) is not none
-      or areas.id_of(target) is not none)
+    and (target == manifest_name or NumberedFile.named(target) is not none)
 }

@@ -9,6 +9,7 @@ import ./layout { RunFile, are_on_disk, has_blocks }
 import ./merging { Merger }
 import ./passes { Pass, is_set }
 import ./runs { Run }
+import ./store_files { NumberedFile }
 
 const usual_block_size = 1024
 
@@ -27,7 +28,9 @@ pub fn write(
 
   // The file replaces nothing, and is durable when this returns.
   claim before SaveBatch.stage(_, into, name, options, _) {
-    into.name == folder.name and name == runs.file_name(id) and options.overwrite is :nothing
+    into.name == folder.name
+      and name == NumberedFile(:run, id).name()
+      and options.overwrite is :nothing
   }
 
   claim if succeeds {
@@ -48,7 +51,7 @@ pub fn write(
     if succeeds and (old merger).follows(stored) and are_on_disk(stored) { merger.follows(stored) }
   }
 
-  name = runs.file_name(id)
+  name = NumberedFile(:run, id).name()
   var written: Written? = none
 
   // Unlike `Folder.save_with`, a batch can refuse a name that's taken.
