@@ -19,13 +19,25 @@ pub data Run {
   index_checksum: u32,
 }
 
+// How many passes a block has, unless it's its file's last. `is_run_file` relies on this, so if
+// it's ever raised, `max_index_size` has to go on allowing for the files that were written before.
+pub const usual_block_size = 1024
+
+// These are in bytes.
+const min_pass_size = 3
+const max_entry_size = 48    // what the index has for one block
+const index_allowance = 128  // the last block's entry, and the index's own header
+
+// The most bytes that the index can take in a run's file of this size.
+fn max_index_size(file_size: Int) -> Int {
+  file_size / (usual_block_size * min_pass_size / max_entry_size) + index_allowance
+}
+
 // Whether the file ends with an index of all that comes before, as only a run does.
 pub fn is_run_file(folder: Folder, name: Str) -> Bool {
   file = folder.open(name) catch io.Error { reason: :denied, .. } { return false }
   size = file.size()
-
-  // The index has under 48 bytes for each block, and all blocks but the last have over 3,000.
-  start = max(size - size / 64 - 128, 0)
+  start = max(size - max_index_size(size), 0)
   tail = file.read_exact(start, size - start) else return false
   for at in reverse 0..tail.size {
     if bytes.try_decode<Index>(tail[at..]) is some(index) and index.blocks_end() == start + at {

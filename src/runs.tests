@@ -85,7 +85,8 @@ test "another run's file is noticed" {
 }
 
 test "a run's file is known by its contents, and one with a byte less or more isn't" {
-  // The smallest passes leave the least room for the index.
+  // The smallest passes leave the least room for the index. Stores that are in use have blocks of
+  // 1024, so keep that size here even if the usual one changes.
   pass_count = each(0, 1, 1024, 1025, 100_000)
   _ = write_run(1, 1024, List.filled_by(pass_count, i => Pass { key: u64(i), shift: 0, number: 0 }))
   expect is_run_file(working_folder(), "000001.run")

@@ -8,10 +8,8 @@ import ./index { Block, Index }
 import ./layout { RunFile, are_on_disk, has_blocks }
 import ./merging { Merger }
 import ./passes { Pass, is_set }
-import ./runs { Run }
+import ./runs { Run, usual_block_size }
 import ./store_files { NumberedFile }
-
-const usual_block_size = 1024
 
 // A new run, and what was sent to its file.
 pub type Written { pub readonly run: Run, pub readonly file: ProofOnly<RunFile> }
