@@ -3,6 +3,7 @@ import cli
 import file_changes
 import io { Folder }
 import ./areas
+import ./cleanup
 import ./manifest
 import ./report
 import ./roller_log
@@ -47,8 +48,8 @@ claim never uses files except [
   store.save,
   writing.write,
   areas.write,
-  store.remove,
-  store.remove_unfinished,
+  cleanup.remove,
+  cleanup.remove_unfinished,
 ]
 
 claim never uses store.save except [store.create, store.change]
@@ -81,7 +82,7 @@ claim before store.save(_, now) inside store.change, store.create {
 
 // A run or an area is removed only once a manifest that doesn't list it is durable, or if none ever
 // has.
-claim before store.remove(folder, file) inside store.change {
+claim before cleanup.remove(folder, file) inside store.change {
   if store.save called {
     last store.save(into, saved) returned _ and into.name == folder.name and not saved.lists(file)
   } else {

@@ -2,13 +2,14 @@
 //
 // Every change writes its new file, then saves the manifest, and only then removes the old files.
 // The save is atomic, so a kill leaves the store as it was before or after, and at worst some
-// unlisted files, which the next change removes. The user may keep files in the folder too.
+// unlisted files, which the next change removes. cleanup.stet says which files may go.
 //
 // The functions take an open folder, which stays the same one even if it's renamed, or a link to it
 // is changed.
 import file_trees
 import io { Folder }
 import ./areas { Area, DamagedArea }
+import ./cleanup
 import ./ground as grounds { Ground }
 import ./layout { RunFile, are_on_disk, belong_to, have }
 import ./manifest as manifests {
@@ -19,7 +20,7 @@ import ./merging { Merger }
 import ./passes { Pass, into_set }
 import ./runs { Run }
 import ./shapes { BadShape, Shape }
-import ./store_files { Damaged, FileKind, NumberedFile, manifest_name }
+import ./store_files { Damaged, manifest_name }
 import ./totals { Totals }
 import ./tracing
 import ./windows { Window, whole_grid }
@@ -279,7 +280,7 @@ pub fn save_area(folder: Folder, name: Str, shape: Shape) -> Size {
   cell_count = Size(ground.cell_count())
   change(folder, (edit manifest) => {
     id = manifest.area_to_save(name)
-    make_way(folder, NumberedFile(:area, id))
+    cleanup.make_way(folder, manifest, :area)
     manifest.put_area(name, areas.write(folder, id, shape, cell_count))
   })
 
@@ -542,7 +543,7 @@ fn change<E>(folder: Folder, update: fn(edit Manifest) fails E) {
   _lock = folder.lock()
   was = load(folder)
   var now = copy was
-  skip_taken_ids(folder, edit now)
+  cleanup.skip_taken_ids(folder, edit now)
   update(edit now)
   if not keeps_sealed_shifts(was, now) { panic("a change would alter a sealed shift") }
   if not now.is_balanced() {
@@ -552,7 +553,7 @@ fn change<E>(folder: Folder, update: fn(edit Manifest) fails E) {
   save(folder, now)
 
   // The change has been made, so this can't fail it.
-  remove_unlisted(folder, was, now) catch e {
+  cleanup.remove_unlisted(folder, was, now) catch e {
     Log.line("roller: old files were left for later: {e}")
   }
 }
@@ -595,12 +596,9 @@ fn write_merged(
     }
   }
 
-  id = manifest.next_run_id
-  if manifest.lists(NumberedFile(:run, id)) { panic("a new run would overwrite a listed one") }
-  make_way(folder, NumberedFile(:run, id))
-
+  cleanup.make_way(folder, manifest, :run)
   var merger = merging.open(folder, inputs, whole_grid, extra)
-  written = writing.write(folder, id, edit merger)
+  written = writing.write(folder, manifest.next_run_id, edit merger)
   prove every stored: List<RunFile> {
     if merger.follows(stored) {
       every pass: Pass {
@@ -612,89 +610,4 @@ fn write_merged(
   }
 
   written
-}
-
-// Moves the next ids past those whose file names the user has taken.
-fn skip_taken_ids(folder: Folder, edit manifest: Manifest) {
-  run_id = first_usable_id(folder, :run, manifest.next_run_id)
-  area_id = first_usable_id(folder, :area, manifest.next_area_id)
-  manifest.skip_to(run_id, area_id)
-}
-
-fn first_usable_id(folder: Folder, kind: FileKind, from: Size) -> Size {
-  claim if succeeds { result >= from }
-
-  var id = from
-  while is_taken(folder, NumberedFile(kind, id)) { id += 1 }
-  id
-}
-
-fn is_taken(folder: Folder, file: NumberedFile) -> Bool {
-  folder.exists(file.name()) and not looks_like_ours(folder, file)
-}
-
-// Removes any file that a killed change left under the id that's about to be used.
-fn make_way(folder: Folder, file: NumberedFile) {
-  if looks_like_ours(folder, file) { remove(folder, file) }
-}
-
-// Removes the files that this change has replaced, and those that a killed one left. The user's may
-// have such names too, so those are told by their contents, and by an id that has been reached.
-fn remove_unlisted(folder: Folder, was: Manifest, now: Manifest) {
-  for name in folder.list_names() {
-    file = NumberedFile.named(name) else continue
-    if file.id > now.next_id(file.kind) or now.lists(file) { continue }
-
-    is_ours = if was.lists(file) {
-      is_plain_file(folder, name)
-    } else {
-      looks_like_ours(folder, file)
-    }
-
-    if is_ours { remove(folder, file) }
-  }
-
-  remove_unfinished(folder)
-}
-
-fn remove(folder: Folder, file: NumberedFile) {
-  claim before Folder.remove(_, name, _) { name == file.name() }
-  claim never uses files except [Folder.remove]
-
-  folder.remove(file.name())
-}
-
-// Whether it's a plain file, with the contents of a run or an area as its name says.
-fn looks_like_ours(folder: Folder, file: NumberedFile) -> Bool {
-  name = file.name()
-  is_plain_file(folder, name) and match file.kind {
-    :run => runs.is_run_file(folder, name)
-    :area => areas.is_area_file(folder, name)
-  }
-}
-
-// The store makes no links, folders or pipes.
-fn is_plain_file(folder: Folder, name: Str) -> Bool { folder.stat(name)?.kind is some(:file) }
-
-// Removes what killed saves of the store's files have left.
-fn remove_unfinished(folder: Folder) {
-  claim before Folder.remove(_, name, _) { is_unfinished_save(name) }
-  claim never uses files except [files.read, Folder.remove]
-
-  for name in folder.list_names() {
-    if is_unfinished_save(name)
-        and is_plain_file(folder, name)
-        and folder.is_open_for_writing(name) != true {
-      folder.remove(name)
-    }
-  }
-}
-
-// Such as ".000012.run.0123456789abcdef.saving~". Other programs' saves have such names too.
-fn is_unfinished_save(name: Str) -> Bool {
-  claim if result { file_trees.is_unfinished(name) }
-
-  (target, _random_digits) = name.trim_prefix(".").trim_suffix(".saving~").cut_last('.')
-  file_trees.is_unfinished(name)
-    and (target == manifest_name or NumberedFile.named(target) is not none)
 }
