@@ -5,11 +5,13 @@ import io { Folder }
 import ./areas
 import ./cleanup
 import ./manifest
+import ./queries
 import ./report
 import ./roller_log
 import ./shapes
 import ./store
 import ./store_files
+import ./surveys { Survey }
 import ./wording
 import ./writing
 import ./zorder { Cell, Rectangle }
@@ -189,29 +191,29 @@ fn merge(folder: Folder) {
 fn query(folder: Folder, rectangle: Rectangle, options: Query) {
   // It prints the report on this query's survey, and nothing at all if the survey fails.
   claim if succeeds {
-    last store.query(folder, rectangle, includes_open) returned survey
+    last queries.query(folder, rectangle, includes_open) returned survey
       and includes_open == options.include_open
       and io.printed() == report.text(survey, options.need, options.show)
   } else {
     Console.print never called
   }
 
-  print_report(store.query(folder, rectangle, options.include_open), options)
+  print_report(queries.query(folder, rectangle, options.include_open), options)
 }
 
 fn check(folder: Folder, name: Str, options: Query) {
   claim if succeeds {
-    last store.check(folder, name, includes_open) returned survey
+    last queries.check(folder, name, includes_open) returned survey
       and includes_open == options.include_open
       and io.printed() == report.text(survey, options.need, options.show)
   } else {
     Console.print never called
   }
 
-  print_report(store.check(folder, name, options.include_open), options)
+  print_report(queries.check(folder, name, options.include_open), options)
 }
 
-fn print_report(survey: store.Survey, options: Query) {
+fn print_report(survey: Survey, options: Query) {
   report.print(survey, options.need, options.show)
   if options.stats {
     Log.line("read {survey.blocks_read} of {survey.block_count} blocks")
@@ -238,7 +240,7 @@ fn save_area(folder: Folder, name: Str, file: Path?) {
 }
 
 fn list_areas(folder: Folder) {
-  for name, area in store.list_areas(folder) { Console.print("{name} {area.cell_count}") }
+  for name, area in queries.list_areas(folder) { Console.print("{name} {area.cell_count}") }
 }
 
 fn run(path: Path, command: Command) {

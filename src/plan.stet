@@ -1,5 +1,5 @@
 // Reads a survey's totals as on a plan, from the top row down and from left to right.
-import ./store { Survey }
+import ./surveys { Survey }
 import ./totals { Total }
 import ./zorder { Cell, cell_at }
 

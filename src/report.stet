@@ -6,7 +6,7 @@ import ./ground as grounds { Ground, end_of, reach_into }
 import ./patches { Patch }
 import ./plan as plans { Plan }
 import ./short_ground
-import ./store { Survey }
+import ./surveys { Survey }
 import ./totals { Total, count_in }
 import ./wording
 import ./zorder { Cell, Rectangle, cell_at }

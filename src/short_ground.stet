@@ -3,7 +3,7 @@
 import ./ground { Band, Span, covers, end_of }
 import ./patches { Grouper, Lack, Patch, Piece }
 import ./plan as plans { Plan }
-import ./store { Survey }
+import ./surveys { Survey }
 import ./zorder { Rectangle }
 
 pub fn find_patches(survey: Survey, need: Int) -> List<Patch> {

@@ -1,4 +1,5 @@
-// The storage engine. A store is a folder with a manifest, and the runs and areas that it lists.
+// Opens a store and changes it. A store is a folder with a manifest, and the runs and areas that it
+// lists. queries.stet reads them.
 //
 // Every change writes its new file, then saves the manifest, and only then removes the old files.
 // The save is atomic, so a kill leaves the store as it was before or after, and at worst some
@@ -8,24 +9,21 @@
 // is changed.
 import file_trees
 import io { Folder }
-import ./areas { Area, DamagedArea }
+import ./areas
 import ./cleanup
-import ./ground as grounds { Ground }
 import ./layout { RunFile, are_on_disk, belong_to, have }
 import ./manifest as manifests {
   Manifest, Shift, adds_no_run_but, changes_only_area, changes_only_shifts, keeps_other_shifts,
   keeps_sealed_shifts,
 }
-import ./merging { Merger }
+import ./merging
 import ./passes { Pass, into_set }
 import ./runs { Run }
 import ./shapes { BadShape, Shape }
 import ./store_files { Damaged, manifest_name }
-import ./totals { Totals }
 import ./tracing
-import ./windows { Window, whole_grid }
+import ./windows { whole_grid }
 import ./writing { Written }
-import ./zorder { Rectangle }
 
 pub type FolderError = not_a_store(Text) | not_empty(Text)
 
@@ -293,180 +291,6 @@ pub fn forget_area(folder: Folder, name: Str) {
   }
 
   change(folder, (edit manifest) => manifest.forget_area(name))
-}
-
-// Returns the areas as they stood at one moment, and fails if any is damaged.
-pub fn list_areas(folder: Folder) -> Map<Text, Area> {
-  var manifest = load(folder), intact_ids = Set<Size>()
-  loop {
-    unread = manifest.areas.filter_map((name, area) => {
-      if intact_ids.has(area.id) { none } else { (copy name, area) }
-    })
-
-    if unread.is_empty() { return manifest.areas }
-    for (name, area) in unread {
-      if try_read_area(folder, edit manifest, name, area) is none { break }
-      intact_ids.add(area.id)
-    }
-  }
-}
-
-// Reads one of the manifest's areas. If a change has replaced or forgotten it since the manifest
-// was read, this loads the newer manifest and returns none.
-fn try_read_area(folder: Folder, edit manifest: Manifest, name: Str, area: Area) -> Shape? {
-  areas.read(folder, area) catch Damaged(damage) {
-    manifest = load(folder)
-    if manifest.areas.get(name) == area { fail DamagedArea { name, damage } }
-    return none
-  }
-}
-
-pub type Survey {
-  pub readonly ground: Ground,
-  pub readonly totals: Totals,
-  pub readonly shifts_left_out: Size,
-  pub readonly blocks_read: Size,
-  pub readonly block_count: Size,
-}
-  claim every total in @totals.cells { @ground.covers_key(total.key) }
-
-// Whether it has counted just those passes of these files that lie on its ground. `Totals` has the
-// rule that each counts once, and for its own cell.
-pub spec fn Survey.counts(self, stored: [RunFile]) -> Bool {
-  every pass: Pass {
-    @totals.counted.has(pass) == (@ground.covers_key(pass.key) and have(stored, pass))
-  }
-}
-
-// Whether it has counted this manifest's runs, provided that they're as they were written.
-pub spec fn Survey.follows(self, folder: Folder, manifest: Manifest, includes_open: Bool) -> Bool {
-  wanted = manifest.sealed_runs + if includes_open { manifest.open_runs() } else { [] }
-  @shifts_left_out == (if includes_open { 0 } else { manifest.open_runs().size })
-    and every stored: List<RunFile> {
-      if belong_to(stored, folder, wanted) and are_on_disk(stored) { @counts(stored) }
-    }
-}
-
-// Counts the passes of each cell in a rectangle, as the store stood at one moment. It takes no
-// lock, so it neither waits for a change nor holds one up.
-pub fn query(folder: Folder, rectangle: Rectangle, includes_open: Bool) -> Survey {
-  claim never uses files except [files.read]
-  claim before load(from) { from.name == folder.name }
-  claim before runs.open(_, _, window) { window == :rectangular(rectangle.frame()) }
-  claim if succeeds {
-    result.ground == Ground.of_rectangle(rectangle)
-      and last load returned manifest
-      and result.follows(folder, manifest, includes_open)
-  }
-
-  ground = Ground.of_rectangle(rectangle)
-  var manifest = load(folder)
-  loop {
-    invariant last load returned latest and identical(latest, manifest)
-
-    return try_survey(folder, edit manifest, ground, includes_open) else continue
-  }
-}
-
-// Does what a query does, for an area's cells. The area and the passes are those of one manifest.
-pub fn check(folder: Folder, name: Str, includes_open: Bool) -> Survey {
-  claim never uses files except [files.read]
-  claim before load(from) { from.name == folder.name }
-  claim before runs.open(_, _, window) {
-    last tracing.ground_of returned some(ground) and window.matches(ground)
-  }
-
-  claim if succeeds {
-    last load returned manifest
-      and last areas.read(from, area) returned shape
-      and last tracing.ground_of(traced) returned ground
-      and from.name == folder.name
-      and manifest.areas.get(name) == area
-      and traced == shape
-      and ground == result.ground
-      and result.follows(folder, manifest, includes_open)
-  }
-
-  var manifest = load(folder)
-  loop {
-    invariant last load returned latest and identical(latest, manifest)
-
-    area = manifest.area(name)
-    shape = try_read_area(folder, edit manifest, name, area) else continue
-    ground = tracing.ground_of(shape) else panic("an area with no cells was saved")
-
-    // Tracing can take a while. If each try began with it, a busy store might outrun them all.
-    while manifest.areas.get(name) == area {
-      invariant last load returned latest and identical(latest, manifest)
-
-      return try_survey(folder, edit manifest, ground, includes_open) else continue
-    }
-  }
-}
-
-// Counts the passes in the manifest's runs. If a change has replaced one since the manifest was
-// read, this loads the newer manifest and returns none.
-fn try_survey(
-  folder: Folder,
-  edit manifest: Manifest,
-  ground: Ground,
-  includes_open: Bool,
-) -> Survey? {
-  wanted = if includes_open { manifest.all_runs() } else { copy manifest.sealed_runs }
-  var merger = merging.open(folder, wanted, Window.of(ground)) catch Damaged(damage) {
-    newer = load(folder)
-    if newer == manifest { fail damage }
-    manifest = newer
-    return none
-  }
-
-  survey(edit merger, ground, if includes_open { 0 } else { manifest.open_runs().size })
-}
-
-fn survey(edit merger: Merger, ground: Ground, shifts_left_out: Size) -> Survey {
-  proved require merger.given.is_empty() and merger.extra.is_empty()
-  proved require merger.window.matches(ground)
-  claim if succeeds {
-    result.ground == ground and result.shifts_left_out == shifts_left_out
-  }
-
-  claim every stored: List<RunFile> {
-    if succeeds and (old merger).follows(stored) and are_on_disk(stored) { result.counts(stored) }
-  }
-
-  var totals = Totals.new()
-  while merger.next_batch() is some(batch) {
-    invariant totals.counted == merger.given
-
-    // So all that's counted comes from the runs, through the ground's window.
-    invariant merger.window == old merger.window and merger.extra.is_empty()
-
-    // The merger is still reading the same files.
-    invariant every stored: List<RunFile> {
-      if (old merger).follows(stored) and are_on_disk(stored) { merger.follows(stored) }
-    }
-
-    totals.add_all(batch)
-  }
-
-  proof merging.stays_in_its_window(merger)
-  prove every stored: List<RunFile> {
-    if merger.follows(stored) {
-      every pass: Pass {
-        merger.given.has(pass) == (merger.window.has(pass.key) and have(stored, pass))
-      }
-    }
-  } by {
-    merging.gives_its_inputs(merger, stored)
-  }
-
-  Survey {
-    ground,
-    totals,
-    shifts_left_out,
-    blocks_read: merger.blocks_read(),
-    block_count: merger.block_count(),
-  }
 }
 
 pub fn load(folder: Folder) -> Manifest {
