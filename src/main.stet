@@ -1,4 +1,4 @@
-// The command that drives the store.
+// The command that drives the store. The rules that every command keeps are at the end.
 import cli
 import file_changes
 import io { Folder }
@@ -8,117 +8,14 @@ import ./manifest
 import ./queries
 import ./report
 import ./roller_log
+import ./rules
 import ./shapes
 import ./store
-import ./store_files
+import ./store_files { NumberedFile }
 import ./surveys { Survey }
 import ./wording
 import ./writing
 import ./zorder { Cell, Rectangle }
-
-// The store's path may lead somewhere else at any moment. So a command opens the folder once, as
-// `run` claims, and reaches each of its files through that. Only its input is read by a path.
-claim never uses files except [
-  Folder.open_or_create,
-  Folder.open_to_edit,
-  Folder.open_to_read,
-  Folder.exists,
-  Folder.is_open_for_writing,
-  Folder.list_names,
-  Folder.lock,
-  Folder.open,
-  Folder.read,
-  Folder.remove,
-  Folder.save,
-  Folder.save_new,
-  Folder.stat,
-  file_changes.save_many,
-  file_changes.SaveBatch.stage,
-  io.File.read_exact,
-  io.File.size,
-  io.reader_or_stdin,
-  io.Reader.read_all,
-]
-
-// These are the only ways that files change, so no command can get around the rules below, or the
-// one on `store.change`.
-claim never uses files except [
-  files.read,
-  Folder.open_or_create,
-  Folder.open_to_edit,
-  Folder.lock,
-  store.save,
-  writing.write,
-  areas.write,
-  cleanup.remove,
-  cleanup.remove_unfinished,
-]
-
-claim never uses store.save except [store.create, store.change]
-
-// No command takes from the sealed passes, or adds to them except by sealing a shift. Here and
-// below, only a new store's empty manifest is saved with none loaded before it.
-claim before store.save(_, now) inside store.change, store.create {
-  not store.load called or (last store.load returned was and store.keeps_sealed_passes(was, now))
-}
-
-// A manifest lists a run only once its file is durable.
-claim before store.save(folder, now) {
-  not store.load called
-    or (last store.load(folder) returned was and store.lists_only_durable_runs(folder, was, now))
-}
-
-// No file is written under an id that a manifest has ever listed, or twice in one change. No shift
-// gets a number that another has ever had.
-claim before writing.write(_, id) inside store.change {
-  last store.load returned was
-    and id >= was.next_run_id
-    and not writing.write called
-    and not store.save called
-}
-
-claim before store.save(_, now) inside store.change, store.create {
-  not store.load called
-    or (last store.load returned was and manifest.never_reuses_numbers(was, now))
-}
-
-// A run or an area is removed only once a manifest that doesn't list it is durable, or if none ever
-// has.
-claim before cleanup.remove(folder, file) inside store.change {
-  if store.save called {
-    last store.save(into, saved) returned _ and into.name == folder.name and not saved.lists(file)
-  } else {
-    last store.load returned was
-      and file.id >= (if file.kind is :run { was.next_run_id } else { was.next_area_id })
-      and not writing.write called
-      and not areas.write called
-  }
-}
-
-// An area's file follows the rules on saving and writing a run too, so a kill leaves the old area
-// or the new one.
-claim before store.save(folder, now) {
-  not store.load called
-    or (last store.load(folder) returned was and store.lists_only_durable_areas(folder, was, now))
-}
-
-claim before areas.write(_, id, _, _) inside store.change {
-  last store.load returned was
-    and id >= was.next_area_id
-    and not areas.write called
-    and not store.save called
-}
-
-// No area is lost or altered, unless it's the one that's being saved or forgotten.
-claim before store.save(_, now) inside store.change, store.create {
-  not store.load called or (last store.load returned was and store.keeps_other_areas(was, now))
-}
-
-// No command makes a shift or an area whose name has an invisible character.
-claim before store.save(_, now) inside store.change, store.create {
-  not store.load called
-    or (last store.load returned was and manifest.adds_only_visible_names(was, now))
-}
 
 // Keeps road roller passes in the folder STORE, and reports how well the ground is compacted.
 data Options { store: cli.File, command: Command }
@@ -286,3 +183,86 @@ fn main() -> u8 {
 
   0
 }
+
+// The rest of this file has claims about the whole program. Stet takes those only in main's file.
+
+// ---- How files are reached ----
+
+// The store's path may lead somewhere else at any moment. So a command opens the folder once, as
+// `run` claims, and reaches each of its files through that. Only its input is read by a path.
+claim never uses files except [
+  Folder.open_or_create,
+  Folder.open_to_edit,
+  Folder.open_to_read,
+  Folder.exists,
+  Folder.is_open_for_writing,
+  Folder.list_names,
+  Folder.lock,
+  Folder.open,
+  Folder.read,
+  Folder.remove,
+  Folder.save,
+  Folder.save_new,
+  Folder.stat,
+  file_changes.save_many,
+  file_changes.SaveBatch.stage,
+  io.File.read_exact,
+  io.File.size,
+  io.reader_or_stdin,
+  io.Reader.read_all,
+]
+
+// These are the only ways that files change, so no command can get around the rules below, or the
+// one on `store.change`.
+claim never uses files except [
+  files.read,
+  Folder.open_or_create,
+  Folder.open_to_edit,
+  Folder.lock,
+  store.save,
+  writing.write,
+  areas.write,
+  cleanup.remove,
+  cleanup.remove_unfinished,
+]
+
+claim never uses store.save except [store.create, store.change]
+
+// ---- When a numbered file is written or removed ----
+
+// A run or an area is written only under an id that has never been listed, is listed only once it's
+// durable (see the next section), and is removed only once it's safely unlisted. So whichever
+// manifest a kill leaves, its files are whole.
+claim before writing.write(_, id) inside store.change { rules.may_write(NumberedFile(:run, id)) }
+
+claim before areas.write(_, id, _, _) inside store.change {
+  rules.may_write(NumberedFile(:area, id))
+}
+
+// Either a manifest that doesn't list it is durable, or none has ever listed it.
+claim before cleanup.remove(folder, file) inside store.change {
+  if store.save called {
+    last store.save(into, saved) returned _ and into.name == folder.name and not saved.lists(file)
+  } else {
+    rules.may_write(file)
+  }
+}
+
+// ---- How a manifest may differ from the one before it ----
+
+// Only a new store's empty manifest is saved with none loaded before it, as `store.create` and
+// `store.change` claim. rules.stet has a section on each of these.
+claim before store.save(folder, now) inside store.change, store.create {
+  not store.load called
+    or (last store.load(from) returned was
+      and from == folder
+      and rules.lists_only_durable_runs(folder, was, now)
+      and rules.lists_only_durable_areas(folder, was, now)
+      and rules.keeps_sealed_passes(was, now)
+      and rules.never_reuses_numbers(was, now)
+      and rules.keeps_other_areas(was, now)
+      and rules.adds_only_visible_names(was, now))
+}
+
+// So no command can load a manifest, and then pass for one that had none.
+claim before store.create(_) { not store.load called }

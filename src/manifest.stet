@@ -317,32 +317,7 @@ pub spec fn changes_only_shifts(was: Manifest, now: Manifest, a: Str, b: Str) ->
   }
 }
 
-// Whether `now` lists only runs that `was` did, and perhaps `added`.
-pub spec fn adds_no_run_but(added: Run?, was: Manifest, now: Manifest) -> Bool {
-  every run: Run {
-    if now.has_run(run) { was.has_run(run) or run == added }
-  }
-}
-
-// Whether each shift has kept its number or got a new one, and no number or id has come free again.
-pub spec fn never_reuses_numbers(was: Manifest, now: Manifest) -> Bool {
-  now.next_run_id >= was.next_run_id
-    and now.next_area_id >= was.next_area_id
-    and now.next_shift_number >= was.next_shift_number
-    and every name: Text {
-      if now.shifts.has(name) { now.number_for(name) == was.number_for(name) }
-    }
-}
-
-// Whether each shift and each area was there already, or has no invisible character in its name.
-pub spec fn adds_only_visible_names(was: Manifest, now: Manifest) -> Bool {
-  every name: Text {
-    (was.shifts.has(name) or not now.shifts.has(name) or is_visible(name))
-      and (was.areas.has(name) or not now.areas.has(name) or is_visible(name))
-  }
-}
-
-spec fn is_visible(name: Str) -> Bool {
+pub spec fn is_visible(name: Str) -> Bool {
   every c in name.char_list() { not unicode.is_default_ignorable(c) }
 }
 

@@ -13,8 +13,7 @@ import ./areas
 import ./cleanup
 import ./layout { RunFile, are_on_disk, belong_to, have }
 import ./manifest as manifests {
-  Manifest, Shift, adds_no_run_but, changes_only_area, changes_only_shifts, keeps_other_shifts,
-  keeps_sealed_shifts,
+  Manifest, Shift, changes_only_area, changes_only_shifts, keeps_other_shifts, keeps_sealed_shifts,
 }
 import ./merging
 import ./passes { Pass, into_set }
@@ -305,56 +304,6 @@ pub fn load(folder: Folder) -> Manifest {
   }
 
   manifests.decode(saved) else fail Damaged { file: folder.name_of(manifest_name) }
-}
-
-// Whether the sealed passes have changed in one of the only two ways that they may.
-pub spec fn keeps_sealed_passes(was: Manifest, now: Manifest) -> Bool {
-  only_seals(was, now) or only_merges(was, now)
-}
-
-// The sealed runs have gained the run of a shift that's sealed now, or else nothing has been
-// sealed.
-spec fn only_seals(was: Manifest, now: Manifest) -> Bool {
-  (now.sealed_runs == was.sealed_runs
-      and every name: Text { now.is_sealed(name) == was.is_sealed(name) })
-    or any name: Text {
-      was.open_run(name) is some(run)
-        and now.is_sealed(name)
-        and now.sealed_runs == was.sealed_runs + [run]
-        and keeps_other_shifts(was, now, name)
-    }
-}
-
-// The newest sealed runs have given way to the run that was merged from just those.
-spec fn only_merges(was: Manifest, now: Manifest) -> Bool {
-  last write_merged(_, _, inputs, extra) returned merged
-    and extra.is_empty()
-    and now.sealed_runs.last() == merged.run
-    and now.sealed_runs[..now.sealed_runs.size - 1] + inputs == was.sealed_runs
-    and identical(now.shifts, was.shifts)
-}
-
-// Whether each run that `now` lists was listed already, or has been written in full to this folder.
-pub spec fn lists_only_durable_runs(folder: Folder, was: Manifest, now: Manifest) -> Bool {
-  adds_no_run_but(none, was, now)
-    or (last write_merged(into) returned written
-      and into.name == folder.name
-      and adds_no_run_but(written.run, was, now))
-}
-
-// Whether each area is as it was, or has just been written in full to this folder.
-pub spec fn lists_only_durable_areas(folder: Folder, was: Manifest, now: Manifest) -> Bool {
-  every name, area in now.areas {
-    was.areas.get(name) == area
-      or (last areas.write(into) returned written and into.name == folder.name and written == area)
-  }
-}
-
-// Whether each area is as it was, but for one that this change was asked to save or forget.
-pub spec fn keeps_other_areas(was: Manifest, now: Manifest) -> Bool {
-  identical(now.areas, was.areas)
-    or (last Manifest.put_area(_, name) returned _ and changes_only_area(was, now, name))
-    or (last Manifest.forget_area(_, name) returned _ and changes_only_area(was, now, name))
 }
 
 // Every change to a store goes through here, one at a time. It saves even a manifest that hasn't
