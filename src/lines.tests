@@ -24,7 +24,7 @@ test "every entry is taken or the file is refused, whatever ends its lines" (
   }
 
   var taken = List<Text>()
-  each_entry(text + "\n", (_, entry) => taken.push(entry.trim().utf8_lossy())) catch _ {
+  each_entry(:log, text + "\n", entry => taken.push(entry.trim().utf8_lossy())) catch _ {
     expect rows.any(((_, ending)) => not ending.has_newline)
     return
   }

@@ -4,6 +4,7 @@ import file_changes
 import io { Folder }
 import ./areas
 import ./cleanup
+import ./lines
 import ./manifest
 import ./queries
 import ./report
@@ -171,7 +172,10 @@ fn main() -> u8 {
   options = cli.read<Options>("roller") catch e { return cli.report(e) }
   run(options.store.path(), options.command) catch e {
     return match e {
-      roller_log.BadLine(line) => io.report(refused, "roller: nothing was recorded: {line}")
+      lines.BadLine(line) => match line.input {
+        :log => io.report(refused, "roller: nothing was recorded: {line}")
+        :area => io.report(refused, "roller: the area wasn't saved: {line}")
+      }
       shapes.BadShape(problem) => io.report(refused, "roller: the area wasn't saved: {problem}")
       manifest.Refusal(refusal) => io.report(refused, "roller: {refusal}")
       store.FolderError(problem) => io.report(refused, "roller: {problem}")

@@ -1,6 +1,6 @@
 // Reads an area's file, which has a line such as "outline 0 0 8 0 0 5" for each ring.
 import bytes { Bytes }
-import ./lines
+import ./lines { Problem }
 import ./zorder { Cell }
 
 // The ticket's limit on how far apart any two corners are, in X or in Y.
@@ -15,19 +15,11 @@ pub data Shape { rings: List<Ring> }
 
 pub Shape is Bytes { is_saved = true }
 
-pub table Problem | message: LogLine {
-  wrong_shape     | "expected outline or hole, and then three or more corners X Y"
-  bad_coordinate  | "X and Y have to be integers from -2147483648 to 2147483647"
-  unfinished      | "it doesn't end with a newline, so the file may have been cut short"
-  bare_return     | "it goes on after a carriage return, but only a newline ends a line"
-}
-
-pub type BadShape = bad_line(line_number: Int, problem: Problem) | too_wide | no_cells
+pub type BadShape = too_wide | no_cells
 
 BadShape is Shown {
   fn text(self) -> LogLine {
     match self {
-      :bad_line(line_number, problem) => "line {line_number}: {problem.message}"
       :too_wide => "two corners are over {max_distance} apart in X or Y"
       :no_cells => "it has no cells"
     }
@@ -36,15 +28,7 @@ BadShape is Shown {
 
 pub fn parse(text: [u8]) -> Shape {
   var rings = List<Ring>()
-  lines.each_entry(text, (line_number, entry) => {
-    rings.push(parse_ring(entry) catch problem { fail BadShape.bad_line(line_number, problem) })
-  }) catch lines.BadEnd(end) {
-    match end {
-      :unfinished(line_number) => fail BadShape.bad_line(line_number, :unfinished)
-      :bare_return(line_number) => fail BadShape.bad_line(line_number, :bare_return)
-    }
-  }
-
+  lines.each_entry(:area, text, entry => rings.push(parse_ring(entry)))
   if is_too_wide(rings.flat_map(ring => ring.corners)) { fail BadShape.too_wide }
   Shape { rings }
 }

@@ -1,3 +1,5 @@
+import ./lines { BadLine }
+
 fn cell(x: i32, y: i32) -> Cell { Cell { x, y } }
 
 test "a shape has its rings as they're written, with a log's comments and line ends" {
@@ -23,7 +25,11 @@ test "a bad line is refused by its number" {
     ("outline 0 0 1 0 1 1\r2 2\n", :bare_return),
   )
 
-  expect parse("outline 0 0 3 0 0 3\n\n{line}") fails BadShape.bad_line(3, problem)
+  expect parse("outline 0 0 3 0 0 3\n\n{line}") fails BadLine {
+    input: :area,
+    line_number: 3,
+    problem: problem,
+  }
 }
 
 test "corners may be a million apart and no more, even in different rings" {
