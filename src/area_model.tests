@@ -1,4 +1,4 @@
-// A plain model of which cells an area has. It's written from the ticket's words, looks at one cell
+// A plain model of which cells an area has. It's written from README.md's words, looks at one cell
 // at a time, and shares no code with the program.
 
 pub type Point = (Int, Int)

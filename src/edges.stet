@@ -55,7 +55,7 @@ pub fn Edge.crossing(self, y: Int) -> Crossing {
 
   // Leaving out each edge's bottom row counts a corner once if the ring goes on through its row.
   turn = if y > @bottom.y { @direction } else { 0 }
-  offset = @run() * (y - @bottom.y)
+  offset = @lean() * (y - @bottom.y)
   x = @bottom.x + offset.floor_div(@rise())
   Crossing { start: if offset.floor_mod(@rise()) == 0 { x } else { x + 1 }, end: x + 1, turn }
 }
@@ -67,15 +67,16 @@ pub fn Edge.last_alike_row(self, y: Int) -> Int {
   claim every row in result..=y { @is_alike_in(row, y) } by { prove @crossing(row) == @crossing(y) }
 
   if y == @bottom.y { return y }
-  if @run() == 0 { return Int(@bottom.y) + 1 }
+  if @lean() == 0 { return Int(@bottom.y) + 1 }
 
-  // This is how far the edge is past a cell, in steps of 1 / rise. Each row takes `run` from it.
-  past = (@run() * (y - @bottom.y)).floor_mod(@rise())
+  // This is how far the edge is past a cell, in steps of 1 / rise. Each row takes `lean` from it.
+  past = (@lean() * (y - @bottom.y)).floor_mod(@rise())
   if past == 0 { return y }
-  room = if @run() > 0 { past } else { @rise() - past }
-  y - (room - 1) / @run().abs()
+  room = if @lean() > 0 { past } else { @rise() - past }
+  y - (room - 1) / @lean().abs()
 }
 
 fn Edge.rise(self) -> Int { Int(@top.y) - @bottom.y }
 
-fn Edge.run(self) -> Int { Int(@top.x) - @bottom.x }
+// How far the top is to the right of the bottom.
+fn Edge.lean(self) -> Int { Int(@top.x) - @bottom.x }

@@ -92,7 +92,7 @@ pub fn Model.reports_on(
   judged = Set.of(points)
   (x1, y1, x2, y2) = bounds(points)
   label_width = max("{y1}".size, "{y2}".size)
-  var cells = "", short = "", map = "", lacking = Map<Point, Int>(), area = 0
+  var cells = "", short = "", map = "", lacking = Map<Point, Int>(), cell_count = 0
   for y in reverse y1..y2 + 1 {
     map.add("{y}".pad_start(label_width) + " ")
     for x in x1..=x2 {
@@ -102,7 +102,7 @@ pub fn Model.reports_on(
       }
 
       total = totals.get((x, y)) else 0
-      area += 1
+      cell_count += 1
       if total < need {
         line = "{x} {y} {total} needs {need - total}\n"
         cells.add(line)
@@ -118,7 +118,7 @@ pub fn Model.reports_on(
     map.add("\n")
   }
 
-  var summary = "{lacking.size} of {area} cells short of {plural(need, "pass", "passes")}"
+  var summary = "{lacking.size} of {cell_count} cells short of {plural(need, "pass", "passes")}"
   open_count = @shifts.count((_, shift) => not shift.is_sealed)
   if not includes_open and open_count > 0 {
     summary.add(", not counting {plural(open_count, "open shift", "open shifts")}")

@@ -12,7 +12,7 @@ pub type Patch {
   pub readonly pieces: ProofOnly<List<Piece>>,
 }
   // Its figures are those of its pieces.
-  claim @cell_count == @pieces.sum(piece => piece.cells.area())
+  claim @cell_count == @pieces.sum(piece => piece.cells.cell_count())
   claim every piece in @pieces {
     @bounds.has(piece.cells.low)
       and @bounds.has(piece.cells.high)
@@ -38,7 +38,7 @@ pub spec fn Lack.times_among(self, patches: [Patch]) -> Int {
 fn Patch.of(piece: Piece) -> Patch {
   Patch {
     bounds: piece.cells,
-    cell_count: piece.cells.area(),
+    cell_count: piece.cells.cell_count(),
     most_missing: piece.missing,
     pieces: proof_only([piece]),
   }

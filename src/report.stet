@@ -133,9 +133,9 @@ fn list_patches(found: [Patch]) {
 fn summary(survey: Survey, need: Need) -> Text {
   claim result == summary_line(survey, need)
 
-  area = survey.ground.cell_count()
-  var line =
-    "{count_short(survey, need)} of {area} cells short of {wording.counted(need, "pass", "passes")}"
+  cell_count = survey.ground.cell_count()
+  needed = wording.counted(need, "pass", "passes")
+  var line = "{count_short(survey, need)} of {cell_count} cells short of {needed}"
   if survey.shifts_left_out > 0 {
     line.add(
       ", not counting {wording.counted(survey.shifts_left_out, "open shift", "open shifts")}"

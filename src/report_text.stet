@@ -81,8 +81,9 @@ spec fn patch_line(patch: Patch) -> [u8] {
 }
 
 spec fn summary_line(survey: Survey, need: Int) -> [u8] {
-  area = survey.ground.covered_count()
-  counts = "{short_count(survey, need)} of {area} cells short of " + counted(need, "pass", "passes")
+  cell_count = survey.ground.covered_count()
+  counts =
+    "{short_count(survey, need)} of {cell_count} cells short of " + counted(need, "pass", "passes")
   if survey.shifts_left_out == 0 { return counts }
   counts + ", not counting " + counted(survey.shifts_left_out, "open shift", "open shifts")
 }

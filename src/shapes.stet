@@ -3,7 +3,7 @@ import bytes { Bytes }
 import ./lines { Problem }
 import ./zorder { Cell }
 
-// The ticket's limit on how far apart any two corners are, in X or in Y.
+// How far apart any two corners may be, in X or in Y. README.md gives this limit.
 const max_distance = 1_000_000
 
 pub type Kind = outline | hole

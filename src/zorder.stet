@@ -75,7 +75,7 @@ pub fn Rectangle.has(self, cell: Cell) -> Bool {
 }
 
 // The whole grid has 2^64 cells, which is too many for an Int.
-pub fn Rectangle.area(self) -> i128 {
+pub fn Rectangle.cell_count(self) -> i128 {
   (i128(@high.x) - i128(@low.x) + 1) * (i128(@high.y) - i128(@low.y) + 1)
 }
 

@@ -18,8 +18,8 @@ fn rectangle(x1: Int, y1: Int, x2: Int, y2: Int) -> Rectangle {
 }
 
 // Lists a rectangle's keys by jumps alone.
-fn keys_by_jumps(area: Rectangle) -> List<u64> {
-  frame = area.frame()
+fn keys_by_jumps(bounds: Rectangle) -> List<u64> {
+  frame = bounds.frame()
   var keys = List<u64>(), from = u64(0)
   while frame.next_key(from) is some(key) {
     keys.push(key)
