@@ -20,6 +20,9 @@ import ./store_files { FileKind, NumberedFile, manifest_name }
 
 // Moves the next ids past those whose file names the user has taken.
 pub fn skip_taken_ids(folder: Folder, edit manifest: Manifest) {
+  claim manifest.next_run_id >= old manifest.next_run_id
+    and manifest.next_area_id >= old manifest.next_area_id
+
   run_id = first_usable_id(folder, :run, manifest.next_run_id)
   area_id = first_usable_id(folder, :area, manifest.next_area_id)
   manifest.skip_to(run_id, area_id)

@@ -232,18 +232,26 @@ claim never uses files except [
 
 claim never uses store.save except [store.create, store.change]
 
-// ---- When a numbered file is written or removed ----
+// ---- The life of a run's or an area's file ----
+// These three rules see to it that whichever manifest a kill leaves, its files are whole.
 
-// A run or an area is written only under an id that has never been listed, is listed only once it's
-// durable (see the next section), and is removed only once it's safely unlisted. So whichever
-// manifest a kill leaves, its files are whole.
+// 1. It's written only under an id that no manifest has ever listed.
 claim before writing.write(_, id) inside store.change { rules.may_write(NumberedFile(:run, id)) }
 
 claim before areas.write(_, id, _, _) inside store.change {
   rules.may_write(NumberedFile(:area, id))
 }
 
-// Either a manifest that doesn't list it is durable, or none has ever listed it.
+// 2. It's listed only once it's durable. This can't be proved `inside store.change`, since only
+// its callers know that their closures write to the same folder.
+claim before store.save(folder, now) {
+  rules.is_new_store()
+    or (last store.load(folder) returned was
+      and rules.lists_only_durable_runs(folder, was, now)
+      and rules.lists_only_durable_areas(folder, was, now))
+}
+
+// 3. It's removed only once a manifest that doesn't list it is durable, or if none ever has.
 claim before cleanup.remove(folder, file) inside store.change {
   if store.save called {
     last store.save(into, saved) returned _ and into.name == folder.name and not saved.lists(file)
@@ -252,21 +260,13 @@ claim before cleanup.remove(folder, file) inside store.change {
   }
 }
 
-// ---- How a manifest may differ from the one before it ----
+// ---- What a change may do to the passes, the shifts' numbers, the areas and the names ----
 
-// Only a new store's empty manifest is saved with none loaded before it, as `store.create` and
-// `store.change` claim. rules.stet has a section on each of these.
-claim before store.save(folder, now) inside store.change, store.create {
-  not store.load called
-    or (last store.load(from) returned was
-      and from == folder
-      and rules.lists_only_durable_runs(folder, was, now)
-      and rules.lists_only_durable_areas(folder, was, now)
+claim before store.save(_, now) inside store.change, store.create {
+  rules.is_new_store()
+    or (last store.load returned was
       and rules.keeps_sealed_passes(was, now)
       and rules.never_reuses_numbers(was, now)
       and rules.keeps_other_areas(was, now)
       and rules.adds_only_visible_names(was, now))
 }
-
-// So no command can load a manifest, and then pass for one that had none.
-claim before store.create(_) { not store.load called }

@@ -8,6 +8,10 @@ import ./store
 import ./store_files { NumberedFile }
 import ./writing
 
+// Whether there's no earlier manifest to compare with. Only a new store's empty one is saved with
+// none loaded before it, as `store.create` and `store.change` claim.
+pub spec fn is_new_store() -> Bool { not store.load called }
+
 // ---- An id that has been listed is never written again ----
 
 // Whether no manifest has ever listed this file, and the change has written nothing yet.
