@@ -61,14 +61,11 @@
 - There's no way past a damaged sealed file. It can't be repaired, and once a merge needs it, each
   later seal warns, takes longer and adds a file.
 - A store that has lost only its manifest gives `there's no store` and exit code 1.
-- An older manifest that's put back is believed, if its files are still there. Later seals and areas
-  vanish with no warning, and later changes remove their files as the store reaches those numbers.
 - A change whose command failed or was killed before it printed may show in `shifts` or a query, and
   yet be undone by a power cut. Running the command again makes it last. A refile, a discard or a
   forget that already shows is refused the second time, and `init` or any other change makes it last.
 
 **The store's folder**
-- `init` succeeds on a store that's already there. It refuses any other folder that has files in it.
 - STORE may be a link. If it's moved or pointed elsewhere during a command, the command finishes in
   the folder where it began. A link in the place of one of the store's files is refused.
 - A merged file takes its permissions from the umask, and not from the files that it replaces.
